@@ -1,0 +1,50 @@
+fn body_at(x: F64, y: F64, girth: Girth = :medium, speed: F64 = 0.0) -> Body {
+  Body { girth, whereabouts: :in_play, position: Vector { x, y }, velocity: Vector { x: speed } }
+}
+
+fn run(edit bodies: [Body], stand: Stand, steps: Int) -> List<Contact> {
+  for _ in 1..steps { _ = advance(edit bodies, stand) }
+  advance(edit bodies, stand)
+}
+
+test "a pyramid stands, and the stand carries exactly its weight" {
+  stand = Stand { rows: each(1..=6) }
+  centers = stand.places().map(place => stand.center_of(place))
+  var bodies = centers.map(center => body_at(center.x, center.y))
+  contacts = run(edit bodies, stand, 2000)
+  for id, body in bodies { expect (body.position - centers[id]).length() < 0.4 }
+  carried = contacts.filter(it => it.second is none).sum(it => -it.normal.y * it.force)
+  expect carried.is_near(F64(bodies.size), 0.01)
+}
+
+test "a blow travels through touching fruit, and keeps its momentum" {
+  var bodies = [
+    body_at(-19.0, 50.0, girth: :large, speed: 40.0),
+    body_at(-16.0, 50.0),
+    body_at(-14.0, 50.0),
+    body_at(-12.0, 50.0),
+  ]
+  _ = run(edit bodies, Stand { rows: 3 }, 200)
+  expect bodies.sum(it => it.girth.weight * it.velocity.x).is_near(1.7 * 40.0, 0.001)
+  expect bodies[3].velocity.x > bodies[0].velocity.x
+}
+
+test "tomatoes that are out of play neither move nor push" {
+  waiting = Body {
+    ..body_at(-9.0, 50.0),
+    whereabouts: each(Whereabouts.in_basket, Whereabouts.gone),
+  }
+
+  var bodies = [body_at(-10.0, 50.0), waiting, body_at(-8.0, 50.0)]
+  expect run(edit bodies, Stand { rows: 3 }, 1).is_empty()
+  expect bodies[1] == waiting
+}
+
+test "the wall stops even the fastest tomato" {
+  stand = Stand { rows: 3 }
+  var bodies = [
+    body_at(0.0, 20.0, girth: each(Girth.small, Girth.medium, Girth.large), speed: 130.0),
+  ]
+  _ = run(edit bodies, stand, 200)
+  expect bodies[0].position.x < stand.wall() and bodies[0].velocity.x < 0.0
+}

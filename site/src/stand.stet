@@ -1,0 +1,63 @@
+// The grocer's stand: a counter, a ridged tray on it, and a grass mat that the pyramid leans on.
+// The counter's top is at y = 0, and the pyramid's middle is at x = 0.
+import ./vector { Vector }
+
+pub const column_width = 2.02
+pub const row_height = 1.72
+const bottom_row_y = 1.05
+
+// Each ridge of the tray is the top of a circle that's sunk in the counter.
+pub const ridge_radius = 1.0
+const ridge_height = 0.35
+
+// How far the mat reaches to the side of the outermost places, and above the top one.
+const mat_margin = 1.1
+
+pub type RowCount = Int where 1 <= it <= 6
+
+// Rows count from the bottom, and columns from the left.
+pub data Place { row: Int, column: Int }
+
+pub data Stand { rows: RowCount }
+
+pub fn Stand.half_width(self) -> F64 { F64(@rows) * column_width / 2.0 }
+pub fn Stand.top_row_y(self) -> F64 { bottom_row_y + F64(@rows - 1) * row_height }
+pub fn Stand.mat_top(self) -> F64 { @top_row_y() + mat_margin }
+
+// Whatever leaves on the right drops between the counter and the wall, into the sauce crate.
+pub fn Stand.counter_end(self) -> F64 { @half_width() + 0.8 }
+pub fn Stand.wall(self) -> F64 { @half_width() + 5.4 }
+
+// Throws are made from behind a band that's strung up here.
+pub fn Stand.band(self) -> F64 { -@half_width() - 3.2 }
+
+pub fn Stand.ridge(self, index: Int) -> Vector {
+  Vector { x: F64(index) * column_width - @half_width(), y: ridge_height - ridge_radius }
+}
+
+pub fn Stand.places(self) -> List<Place> {
+  var places = List<Place>()
+  for row in 0..@rows {
+    for column in 0..@rows - row { places.push(Place { row, column }) }
+  }
+
+  places
+}
+
+pub fn Stand.center_of(self, place: Place) -> Vector {
+  y = bottom_row_y + F64(place.row) * row_height
+  Vector { x: @flank(y) + F64(place.column) * column_width, y }
+}
+
+// The x of the line that runs through the leftmost place of each row.
+pub fn Stand.flank(self, y: F64) -> F64 {
+  (1.0 + (y - bottom_row_y) / row_height) * column_width / 2.0 - @half_width()
+}
+
+pub fn Stand.mat_half_width(self, y: F64) -> F64 { mat_margin - @flank(y) }
+
+pub fn Stand.is_on_mat(self, position: Vector) -> Bool {
+  position.y < @mat_top() and position.x.abs() < @mat_half_width(position.y)
+}
+
+pub fn Stand.is_over_tray(self, position: Vector) -> Bool { position.x.abs() < @half_width() }
