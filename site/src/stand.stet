@@ -61,3 +61,11 @@ pub fn Stand.is_on_mat(self, position: Vector) -> Bool {
 }
 
 pub fn Stand.is_over_tray(self, position: Vector) -> Bool { position.x.abs() < @half_width() }
+
+// The place that a tomato at this position fills, if any. It's never more than one.
+pub fn Stand.place_at(self, position: Vector) -> Place? {
+  row = try ((position.y - bottom_row_y) / row_height).round().to_int(low: 0, high: @rows - 1)
+  across = (position.x - @center_of(Place { row, column: 0 }).x) / column_width
+  column = try across.round().to_int(low: 0, high: @rows - row - 1)
+  Place { row, column }
+}
