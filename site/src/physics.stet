@@ -39,6 +39,10 @@ pub fn Contact.touches(self, id: Int) -> Bool { @first == id or @second == id }
 
 // Moves the bodies on by one step, and returns the contacts that pushed them.
 pub fn advance(edit bodies: [Body], stand: Stand) -> List<Contact> {
+  claim every id, body in bodies {
+    body.girth == (old bodies)[id].girth and body.whereabouts == (old bodies)[id].whereabouts
+  }
+
   var contacts = List<Contact>()
   for id, body in bodies {
     if not body.is_in_play() { continue }

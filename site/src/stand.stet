@@ -29,7 +29,7 @@ pub fn Stand.counter_end(self) -> F64 { @half_width() + 0.8 }
 pub fn Stand.wall(self) -> F64 { @half_width() + 5.4 }
 
 // Throws are made from behind a band that's strung up here.
-pub fn Stand.band(self) -> F64 { -@half_width() - 3.2 }
+pub fn Stand.band(self) -> F64 { -@half_width() - 4.2 }
 
 pub fn Stand.ridge(self, index: Int) -> Vector {
   Vector { x: F64(index) * column_width - @half_width(), y: ridge_height - ridge_radius }

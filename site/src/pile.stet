@@ -1,0 +1,168 @@
+// Every tomato in a round, whether it's in the basket, on display or gone. All of the game's rules
+// are kept here, since no other file can change a Pile.
+import ./aim { Aim }
+import ./judge { Exhibit, Verdict, judge }
+import ./physics { Body, Contact }
+import ./stand { Place, Stand }
+import ./tomato { Girth, Identity, Tomato }
+
+// The pile has settled once nothing has moved faster than this, for this many steps.
+const still_speed = 0.06
+const settling_steps = 250
+
+// A stray that's lying on the counter is picked up when it's slower than this.
+const stray_speed = 3.0
+const crate_depth = -4.5
+
+// A tomato's id is its position in `tomatoes`, and in `bodies`.
+pub type Pile {
+  pub readonly stand: Stand,
+  pub readonly tomatoes: List<Tomato>,
+  pub readonly bodies: List<Body>,
+  pub readonly contacts: List<Contact>,
+  still_steps: Int,
+}
+  claim @bodies.size == @tomatoes.size
+  claim every id, body in @bodies { body.girth == @tomatoes[id].identity.girth }
+  claim @still_steps == 0 or @bodies.all(is_still)
+
+// A tomato as the round begins. If it has no place, it's in the basket.
+pub data Stock { identity: Identity, place: Place? }
+
+pub fn Pile.new(stand: Stand, stock: [Stock]) -> Pile {
+  tomatoes = stock.map(it => Tomato(it.identity))
+  bodies = stock.map(it => first_body(stand, it))
+  Pile { stand, tomatoes, bodies, contacts: [], still_steps: 0 }
+}
+
+fn first_body(stand: Stand, stock: Stock) -> Body {
+  place = stock.place else return Body { girth: stock.identity.girth }
+  Body { girth: stock.identity.girth, whereabouts: :in_play, position: stand.center_of(place) }
+}
+
+pub fn Pile.is_settled(self) -> Bool { @still_steps >= settling_steps }
+
+pub fn Pile.next_in_basket(self, girth: Girth) -> Int? {
+  @bodies.find_where(body => body.whereabouts == :in_basket and body.girth == girth)
+}
+
+// Throws a tomato from the basket, and returns its id.
+pub fn Pile.throw(edit self, aim: Aim) -> Int? {
+  claim (result is not none)
+    == ((old self).is_settled()
+      and any body in old @bodies { body.whereabouts == :in_basket and body.girth == aim.girth })
+  claim @tomatoes == old @tomatoes
+  claim if result is none { identical(self, old self) } else { not @is_settled() }
+  claim if result is some(id) {
+    (old @bodies)[id].whereabouts == :in_basket and @bodies[id].is_in_play()
+  }
+
+  claim every id, body in @bodies { result == id or identical(body, (old @bodies)[id]) }
+
+  if not @is_settled() { return none }
+  id = try @next_in_basket(aim.girth)
+  @still_steps = 0
+  @bodies[id] = aim.launch(@stand)
+  id
+}
+
+// Moves everything on by one step of time.
+pub fn Pile.step(edit self) {
+  // Every tomato keeps its identity, and only a throw brings one into play.
+  claim @tomatoes.size == old @tomatoes.size
+  claim every id, tomato in @tomatoes { tomato.identity == (old @tomatoes)[id].identity }
+  claim every id, body in old @bodies {
+    body.is_in_play() or @bodies[id].whereabouts == body.whereabouts
+  }
+
+  // A tomato bruises exactly when one contact of its own is more than its own firmness.
+  claim every id, tomato in @tomatoes {
+    tomato.is_bruised()
+      == ((old @tomatoes)[id].is_bruised() or any contact in @contacts {
+        contact.touches(id) and contact.force > F64(tomato.identity.firmness)
+      })
+  }
+
+  // Nothing that happens in the pile can pass a bruised tomato off as a sound one.
+  claim every id, tomato in old @tomatoes {
+    if tomato.is_bruised() { @tomatoes[id].is_bruised() }
+  }
+
+  @contacts = physics.advance(edit @bodies, @stand)
+  feel_contacts(edit @tomatoes, @contacts)
+  @still_steps = if @bodies.all(is_still) { min(@still_steps + 1, settling_steps) } else { 0 }
+  for edit body in @bodies {
+    if body.is_in_play() and has_strayed(body, @stand) {
+      body.whereabouts = :gone
+      @still_steps = 0
+    }
+  }
+}
+
+fn feel_contacts(edit tomatoes: [Tomato], contacts: [Contact]) {
+  claim every id, tomato in tomatoes { is_after(tomato, (old tomatoes)[id], id, contacts) }
+
+  for done, contact in contacts {
+    invariant every id, tomato in tomatoes {
+      is_after(tomato, (old tomatoes)[id], id, contacts[..done])
+    }
+
+    tomatoes[contact.first].feel(contact.force)
+    if contact.second is some(second) { tomatoes[second].feel(contact.force) }
+  }
+}
+
+spec fn is_after(tomato: Tomato, before: Tomato, id: Int, contacts: [Contact]) -> Bool {
+  was_hit = any it in contacts { it.touches(id) and it.force > F64(before.identity.firmness) }
+  tomato.identity == before.identity and tomato.is_bruised() == (before.is_bruised() or was_hit)
+}
+
+fn is_still(body: Body) -> Bool {
+  not body.is_in_play() or body.velocity.length() < still_speed
+}
+
+fn has_strayed(body: Body, stand: Stand) -> Bool {
+  if stand.is_over_tray(body.position) { return false }
+  if body.position.x > stand.counter_end() { return body.position.y < crate_depth }
+  body.is_on_counter() and body.velocity.length() < stray_speed
+}
+
+pub fn Pile.settle(edit self) {
+  while not @is_settled() { @step() }
+}
+
+// There's no verdict until the pile has settled.
+pub fn Pile.verdict(self) -> Verdict? {
+  claim (result is not none) == @is_settled()
+  claim if result is not none {
+    every body in @bodies {
+      not body.is_in_play() or body.velocity.length() < still_speed
+    }
+  }
+
+  claim if result is some(verdict) and verdict.is_perfect() {
+    every id, body in @bodies { not (body.is_in_play() and @tomatoes[id].is_bruised()) }
+  }
+
+  if not @is_settled() { return none }
+  var exhibits = List<Exhibit>()
+  for id, body in @bodies {
+    if body.is_in_play() {
+      exhibits.push(Exhibit { place: @place_of(id), is_bruised: @tomatoes[id].is_bruised() })
+    }
+  }
+
+  judge(exhibits, @stand.rows)
+}
+
+pub fn Pile.place_of(self, id: Int) -> Place? {
+  if @bodies[id].is_in_play() { @stand.place_at(@bodies[id].position) } else { none }
+}
+
+// The weight that rests on a tomato from above, not counting its own.
+pub fn Pile.load_on(self, id: Int) -> F64 {
+  @contacts.filter(contact => contact.touches(id)).sum(contact => {
+    upward = if contact.first == id { contact.normal.y } else { -contact.normal.y }
+    max(upward, 0.0) * contact.force
+  })
+}

@@ -1,0 +1,85 @@
+// A settled pyramid whose top tomato is bruised, with one of each size in the basket.
+fn pyramid(rows: stand.RowCount, firmness: Int = 200) -> Pile {
+  stand = Stand { rows }
+  var stock = stand.places().map(place => {
+    came_bruised = place.row == rows - 1
+    Stock { identity: Identity { name: "Ada", girth: :medium, firmness, came_bruised }, place }
+  })
+
+  for girth in Girth.all {
+    stock.push(Stock { identity: Identity { name: "Bo", girth, firmness: 200 }, place: none })
+  }
+
+  var pile = Pile(stand, stock)
+  pile.settle()
+  pile
+}
+
+const at_the_top = Aim { girth: :medium, height: 33, strength: 50 }
+
+test "a fresh tomato knocks out the bruised one and takes its place" {
+  var pile = pyramid(3)
+  expect pile.verdict() == Verdict { sound: 5, bruised: 1, complete_rows: [true, true, false] }
+  expect pile.throw(at_the_top) == 7
+  pile.settle()
+  expect pile.place_of(7) == Place { row: 2, column: 0 }
+  expect pile.bodies[5].whereabouts == :gone
+  expect pile.verdict() == Verdict { sound: 6, bruised: 0, complete_rows: [true, true, true] }
+}
+
+test "there's no verdict and no second throw while anything moves" {
+  var pile = pyramid(3)
+  _ = pile.throw(at_the_top)
+  while pile.bodies.any(body => body.is_in_play() and body.velocity.length() > 0.1) {
+    expect pile.verdict() is none
+    expect pile.throw(Aim { ..at_the_top, girth: :small }) is none
+    pile.step()
+  }
+}
+
+test "a tomato can't be thrown twice" {
+  var pile = pyramid(3)
+  _ = pile.throw(at_the_top)
+  pile.settle()
+  expect pile.throw(at_the_top) is none
+}
+
+test "contacts that are each bearable don't bruise, however much they add up to" {
+  // This one's four contacts come to 4.6 N, and the hardest was 2.2 N as the pyramid was set down.
+  pile = pyramid(4, firmness: 3)
+  expect pile.contacts.filter(it => it.touches(1)).sum(it => it.force) > 4.0
+  expect not pile.tomatoes[1].is_bruised()
+}
+
+test "a blow bruises soft fruit that the thrown tomato never touches" {
+  var pile = pyramid(3, firmness: 20)
+  _ = pile.throw(Aim { girth: :medium, height: 16, strength: 60 })
+  pile.settle()
+  expect pile.tomatoes[4].is_bruised() and not pile.tomatoes[7].is_bruised()
+}
+
+test "the top tomato's weight is shared by the two below it" {
+  pile = pyramid(2)
+  expect pile.load_on(2) == 0.0
+  expect pile.load_on(0).is_near(0.5, 0.02) and pile.load_on(1).is_near(0.5, 0.02)
+}
+
+test "any throw settles soon, with no tomato jumping, and all that stay are on the tray" (
+  aim: Aim,
+  stand: Stand,
+) {
+  var pile = pyramid(stand.rows)
+  _ = pile.throw(aim)
+  var steps = 0
+  while not pile.is_settled() {
+    before = pile.bodies.map(body => body.position)
+    pile.step()
+    steps += 1
+    expect steps < 12 * physics.steps_per_second
+    for id, body in pile.bodies { expect (body.position - before[id]).length() < 0.15 }
+  }
+
+  for body in pile.bodies {
+    expect not body.is_in_play() or (stand.is_over_tray(body.position) and body.position.y > 0.0)
+  }
+}
