@@ -1,0 +1,71 @@
+// One try at a level: the throws so far, when it ends, and how many stars it earns.
+import ./aim { Aim }
+import ./judge { Verdict }
+import ./level { Level }
+import ./pile { Pile }
+import ./tomato { Girth }
+
+pub type Stars = Int where 0 <= it <= 3
+
+pub type Round {
+  pub readonly level: Level,
+  pub readonly pile: Pile,
+  pub readonly throws: List<Aim>,
+  pub readonly as_found: Verdict,
+  // The pile as it was before the latest throw, or at the start if there hasn't been one.
+  pub readonly before_throw: Pile,
+}
+
+pub fn Round.new(level: Level) -> Round {
+  pile = level.set_out()
+  as_found = pile.verdict() else panic("a display is set out at rest")
+  Round { level, pile, throws: [], as_found, before_throw: pile }
+}
+
+pub fn Round.in_basket(self, girth: Girth) -> Int {
+  @pile.bodies.count(body => body.whereabouts == :in_basket and body.girth == girth)
+}
+
+// A round ends when the settled display is perfect, or there's nothing left to throw.
+pub fn Round.is_over(self) -> Bool {
+  verdict = @pile.verdict() else return false
+  verdict.is_perfect() or Girth.all.all(girth => @in_basket(girth) == 0)
+}
+
+pub fn Round.can_throw(self) -> Bool { @pile.is_settled() and not @is_over() }
+
+// Returns false if the throw is refused.
+pub fn Round.throw(edit self, aim: Aim) -> Bool {
+  if not @can_throw() or @in_basket(aim.girth) == 0 { return false }
+  @before_throw = @pile
+  _ = @pile.throw(aim)
+  @throws.push(aim)
+  true
+}
+
+pub fn Round.advance(edit self, steps: Int) { @pile.advance(steps) }
+
+pub fn Round.stars(self) -> Stars? {
+  claim (result is not none) == @is_over()
+  claim if result is some(stars) {
+    @pile.verdict() is some(verdict) and (stars >= 2) == verdict.is_perfect()
+  }
+
+  claim if result == 3 { @throws.size <= @level.par() }
+
+  if not @is_over() { return none }
+  verdict = try @pile.verdict()
+  if verdict.is_perfect() {
+    return if @throws.size <= @level.par() { 3 } else { 2 }
+  }
+
+  if marks(verdict) > marks(@as_found) { 1 } else { 0 }
+}
+
+fn marks(verdict: Verdict) -> Int { verdict.sound + verdict.complete_row_count() }
+
+// The next throw of the level's solution. There's none once the player has gone another way.
+pub fn Round.hint(self) -> Aim? {
+  next = try @level.solution.get(@throws.size)
+  if @throws == @level.solution[..@throws.size] { next } else { none }
+}
