@@ -174,3 +174,7 @@ pub fn Pile.load_on(self, id: Int) -> F64 {
     max(upward, 0.0) * contact.force
   })
 }
+
+pub fn Pile.in_play(self) -> List<Int> {
+  List.filled_by(@bodies.size, id => id).filter(id => @bodies[id].is_in_play())
+}

@@ -25,7 +25,7 @@ pub fn Stand.top_row_y(self) -> F64 { bottom_row_y + F64(@rows - 1) * row_height
 pub fn Stand.mat_top(self) -> F64 { @top_row_y() + mat_margin }
 
 // Whatever leaves on the right drops between the counter and the wall, into the sauce crate.
-pub fn Stand.counter_end(self) -> F64 { @half_width() + 0.8 }
+pub fn Stand.counter_end(self) -> F64 { @half_width() + 1.0 }
 pub fn Stand.wall(self) -> F64 { @half_width() + 5.4 }
 
 // Throws are made from behind a band that's strung up here.

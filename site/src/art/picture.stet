@@ -1,0 +1,52 @@
+// Draws the whole picture, from back to front.
+import ../camera { Camera }
+import ../physics { Contact }
+import ../pile { Pile }
+import ../vector { Vector }
+import ./fruit { Pose }
+import ./pen { Pen, at }
+import ./scenery
+
+// Anything lighter than this is a touch, and not a load.
+const least_drawn_force = 0.05
+
+pub fn draw(pen: Pen, pile: Pile) {
+  camera = Camera(pile.stand)
+  pen.look_through(camera)
+  scenery.draw_street(pen, camera)
+  scenery.draw_mat(pen, pile.stand)
+  scenery.draw_counter(pen, camera, pile.stand)
+  draw_pile(pen, pile, at(pile.stand.band(), 3.0))
+  scenery.draw_crate(pen, camera, pile.stand)
+  scenery.draw_awning(pen, camera)
+}
+
+// The faces go over the lines, so that both can be read.
+fn draw_pile(pen: Pen, pile: Pile, sight: Vector) {
+  poses = pile.in_play().map(id => (id, pose_of(pile, id)))
+  for (id, pose) in poses { fruit.draw_skin(pen, pile.tomatoes[id], pose) }
+  for contact in pile.contacts {
+    if contact.force > least_drawn_force { draw_force(pen, contact) }
+  }
+
+  for (id, pose) in poses { fruit.draw_face(pen, pile.tomatoes[id], pose, sight) }
+}
+
+// A tomato turns as if it had rolled away from the mat, so it's always upright on the display.
+fn pose_of(pile: Pile, id: Int) -> Pose {
+  center = pile.bodies[id].position
+  edge = pile.stand.mat_half_width(min(center.y, pile.stand.top_row_y()))
+  turn = center.x.clamp(-edge.abs(), edge.abs()) - center.x
+  Pose { center, turn, contacts: pile.contacts.filter(contact => contact.touches(id)) }
+}
+
+// A line runs through each contact toward the two centers, and stops short of the faces. The
+// greater the force, the wider it is. It's white for plain weight, and turns yellow under a blow.
+fn draw_force(pen: Pen, contact: Contact) {
+  beyond = if contact.second is none { 0.1 } else { 0.42 }
+  ends = [contact.point - contact.normal * 0.42, contact.point + contact.normal * beyond]
+  width = 0.02 + 0.13 * contact.force.log1p()
+  heat = (contact.force / 25.0).clamp(0.0, 1.0)
+  pen.line(ends, "#3a100b66", width + 0.06)
+  pen.line(ends, "hsl(52 100% {97.0 - 37.0 * heat}%)", width)
+}

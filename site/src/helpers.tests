@@ -1,0 +1,27 @@
+// What the page's tests share.
+import test_tabs { BrowserTab, TestColor, css, open_tab, wait }
+import ./camera { Camera }
+import ./stand { RowCount, Stand }
+import ./vector { Vector }
+
+pub fn open_game() -> BrowserTab {
+  tab = open_tab("/")
+  wait(100ms)
+  tab
+}
+
+// Where a point in the world is on the canvas, in pixels, when the pyramid has this many rows.
+pub fn pixel_of(tab: BrowserTab, rows: RowCount, x: F64, y: F64) -> Vector {
+  camera = Camera(Stand { rows })
+  scale = tab.bounding_box(css("canvas")).width / camera.width()
+  Vector { x: x - camera.left, y: camera.top - y } * scale
+}
+
+pub fn color_at(tab: BrowserTab, rows: RowCount, x: F64, y: F64) -> TestColor {
+  pixel = pixel_of(tab, rows, x, y)
+  tab.color_at(css("canvas"), pixel.x, pixel.y)
+}
+
+pub fn is_ripe(color: TestColor) -> Bool { color.r > 190 and color.r > color.g + 70 }
+pub fn is_brown(color: TestColor) -> Bool { 170 > color.r > color.g > color.r - 70 }
+pub fn is_white(color: TestColor) -> Bool { min(color.r, min(color.g, color.b)) > 200 }

@@ -1,0 +1,28 @@
+// The canvas.
+import browser
+import ./art/pen { Pen }
+import ./art/picture
+import ./game
+
+pub view Stage() {
+  var pen: Pen? = none
+  var pixel_width = 960
+
+  fn attach(canvas: HTMLCanvasElement) {
+    @pen = canvas.get_context("2d").map(context => Pen { context })
+    ResizeObserver(_ => {
+      @pixel_width = (F64(canvas.client_width) * window.device_pixel_ratio).to_int_clamped(16, 4096)
+    }).observe(canvas)
+  }
+
+  task paint {
+    restart on @pen, @pixel_width, game.round.pile
+
+    if @pen is some(pen) {
+      pen.resize(@pixel_width)
+      picture.draw(pen, game.round.pile)
+    }
+  }
+
+  <canvas role="img" aria-label="The display" on.mount={attach(element)}></canvas>
+}
