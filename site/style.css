@@ -2,4 +2,111 @@
 
 @palette { color: #c9331f; gray: warm }
 
-canvas { display: block; width: 100%; aspect-ratio: 1.6; }
+:root {
+  --font-heading: Georgia, "Liberation Serif", serif;
+  --radius: 10px;
+  --paper: light-dark(#fbf3e2, #221a15);
+  --slate: #2b3530;
+  --chalk: #f6f1e1;
+  --wood: #7c4f28;
+}
+
+html, body { background: var(--paper) }
+
+/* The page is only as wide as lets the whole picture fit in the window's height. */
+main {
+  display: grid;
+  grid-template-columns: minmax(0, 1fr) 19rem;
+  align-items: start;
+  gap: 0.75rem 1.25rem;
+  max-width: max(56rem, (100dvh - 13.5rem) * 1.6 + 22.25rem);
+  margin-inline: auto;
+  padding: 0.75rem 1rem;
+}
+
+main > header { grid-column: 1 / -1; display: flex; align-items: center; gap: 0.25rem }
+h1 { margin-inline-end: auto; color: var(--primary-text); font-size: 1.75rem }
+aside, .play, .throwing { display: grid; gap: 0.75rem }
+
+.stage { position: relative }
+
+canvas {
+  display: block;
+  width: 100%;
+  aspect-ratio: 1.6;
+  border-radius: 14px;
+  box-shadow: 0 2px 10px #4a2a1040;
+}
+
+/* The grocer's speech bubble, whose tail points up at him. */
+.remark {
+  position: relative;
+  display: grid;
+  align-items: center;
+  min-height: 3.75rem;
+  padding: 0.4rem 1.1rem;
+  border-radius: 14px;
+  background: var(--card);
+  filter: drop-shadow(0 1px 2px #4a2a1050);
+  font: italic 1.1rem / 1.3 var(--font-heading);
+}
+
+.remark::before {
+  content: "";
+  position: absolute;
+  right: 10%;
+  bottom: calc(100% - 1px);
+  border: 0.7rem solid transparent;
+  border-bottom-color: var(--card);
+}
+
+.chalkboard {
+  padding: 0.75rem 1rem;
+  border: 6px solid var(--wood);
+  border-radius: 12px;
+  background: var(--slate);
+  color: var(--chalk);
+
+  h2 { margin-bottom: 0.5rem; font: bold 1.25rem var(--font-heading) }
+  dl { display: grid; grid-template-columns: 1fr 1fr; gap: 0.4rem 1rem }
+  dt, dd { margin: 0; color: #cfd6c8; font-size: 0.85rem }
+  b { color: var(--chalk); font: bold 1.6rem / 1.1 var(--font-heading); font-variant-numeric: lining-nums }
+}
+
+.basket {
+  display: grid;
+  grid-template-columns: repeat(3, 1fr);
+  gap: 0.4rem;
+
+  button { display: grid; justify-items: center; gap: 0; height: auto; padding: 0.4rem 0.2rem }
+  button[aria-pressed="true"] { border-color: var(--primary); box-shadow: 0 0 0 2px var(--primary) }
+  b { font-size: 0.85rem }
+  small { color: var(--muted-foreground); font-size: 0.75rem }
+}
+
+.fruit-icon {
+  width: 2.6rem;
+  height: 2.6rem;
+  border-radius: 50%;
+  background:
+    radial-gradient(ellipse 26% 13% at 50% 11%, #3f9638 95%, transparent),
+    radial-gradient(circle at 33% 32%, #ffffff70, transparent 45%, #00000028),
+    var(--skin);
+}
+
+.small-fruit { --skin: #f56a2f; scale: 0.68 }
+.medium-fruit { --skin: #f25626; scale: 0.82 }
+.large-fruit { --skin: #ee401f; scale: 0.96 }
+
+.dial { display: grid; font-size: 0.9rem; grid-template-columns: 4rem 1fr 1.9rem; align-items: center; gap: 0.5rem }
+.dial input { min-width: 0 }
+.dial .number { text-align: end }
+.throw { height: 2.9rem; font-size: 1.1rem }
+.round-buttons { display: grid; grid-template-columns: 1fr 1fr; gap: 0.4rem }
+
+@media (max-width: 50rem) {
+  main { grid-template-columns: minmax(0, 1fr); padding: 0.5rem }
+  h1 { font-size: 1.25rem }
+  .remark { min-height: 4.6rem; font-size: 1rem }
+  .throwing { order: -1 }
+}

@@ -1,8 +1,19 @@
+import ./controls { Chalkboard, RoundButtons, ThrowControls }
+import ./game
+import ./remarks
 import ./stage { Stage }
 
 view Page() {
   <main>
     <header><h1>"Swap the Bruised Tomato"</h1></header>
-    <div class="stage"><Stage/></div>
+    <div class="play">
+      <div class="stage"><Stage/></div>
+      <p class="remark" role="status">{remarks.remark_on(game.round)}</p>
+    </div>
+    <aside>
+      <Chalkboard/>
+      <ThrowControls/>
+      <RoundButtons/>
+    </aside>
   </main>
 }

@@ -1,5 +1,7 @@
-import test_tabs
-import ./helpers { color_at, is_brown, is_ripe, is_white, open_game }
+import test_tabs { wait }
+import ./helpers {
+  color_at, is_brown, is_ripe, is_white, open_game, remark, score, set_aim, throw, wait_for_verdict,
+}
 
 with test_tabs
 
@@ -11,4 +13,56 @@ test "the picture shows which tomato is bruised, and which carry weight" {
   // The top tomato rests on the one below it. The middle row's two don't press on each other.
   expect is_white(color_at(tab, 3, -0.5, 3.64))
   expect not is_white(color_at(tab, 3, -0.25, 2.8))
+}
+
+test "a good throw swaps the bruised tomato" {
+  tab = open_game()
+  expect score(tab) == ["5 of 6", "2 of 3", "1 on show", "0 (par 1)"]
+  throw(tab, 32, 60)
+  expect score(tab) == ["6 of 6", "3 of 3", "0 on show", "1 (par 1)"]
+  expect remark(tab) == "Out with Ezra! Gino is in."
+  expect is_ripe(color_at(tab, 3, -0.7, 4.5))
+  expect tab.is_disabled("Throw")
+}
+
+test "nothing is counted, and nothing more can be thrown, until the display settles" {
+  tab = open_game()
+  set_aim(tab, 5, 30)
+  tab.click("Throw")
+  wait(300ms)
+  expect score(tab) == ["… of 6", "… of 3", "… on show", "1 (par 1)"]
+  expect tab.is_disabled("Throw")
+  wait_for_verdict(tab)
+  expect tab.is_enabled("Throw")
+}
+
+test "too hard a throw makes a new problem" {
+  tab = open_game()
+  throw(tab, 17, 100)
+  expect remark(tab)
+    == "Gino is in. There was nothing wrong with Dina!"
+      + " You've bruised Cosmo, with 256 N against a firmness of 180."
+      + " You've bruised Gino, with 256 N against a firmness of 240."
+
+  // Only the bottom row is left sound, and Ezra is still on top.
+  expect score(tab) == ["3 of 6", "1 of 3", "3 on show", "1 (par 1)"]
+}
+
+test "when a size runs out, another is picked" {
+  tab = open_game()
+  tab.click("Small, 1 left")
+  throw(tab, 53, 90)
+  expect tab.is_disabled("Small, 0 left")
+  expect tab.attribute("Large, 1 left", "aria-pressed") == "true"
+}
+
+test "starting again in the middle of a throw sets out a fresh display, and keeps the aim" {
+  tab = open_game()
+  set_aim(tab, 32, 60)
+  tab.click("Throw")
+  wait(700ms)
+  tab.click("Start again")
+  wait(3s)
+  expect score(tab) == ["5 of 6", "2 of 3", "1 on show", "0 (par 1)"]
+  expect tab.is_visible("Medium, 2 left") and tab.value("Height") == "32"
 }

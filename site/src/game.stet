@@ -1,5 +1,47 @@
 // The state of the game, and everything that a player can do to it.
+import ./aim { Aim, max_height }
 import ./levels { levels }
+import ./playback
 import ./round { Round }
+import ./tomato { Girth }
 
 pub var round = Round(levels[0])
+
+// The aim outlasts a throw and a fresh start, so that a player can correct it a little at a time.
+pub var aim = Aim { girth: :medium, height: 18, strength: 40 }
+
+pub live ready_aim: Aim? = if @round.can_throw() { @aim } else { none }
+
+pub fn start_again() { @round = Round(@round.level) }
+
+pub fn pick(girth: Girth) {
+  if @round.in_basket(girth) > 0 { @aim.girth = girth }
+}
+
+pub fn set_height(height: Int) { @aim.height = height.clamp(0, max_height(@round.pile.stand)) }
+pub fn set_strength(strength: Int) { @aim.strength = strength.clamp(1, 100) }
+
+pub fn throw() {
+  if not @round.throw(@aim) { return }
+  if @round.in_basket(@aim.girth) == 0 {
+    for girth in Girth.all { pick(girth) }
+  }
+}
+
+task play_out {
+  run while not @round.pile.is_settled()
+
+  var last_frame = await Window.next_frame()
+  var seconds_owed = 0.0
+  loop {
+    now = await Window.next_frame()
+
+    // A hidden tab gets no frames, so a long gap counts as a short one.
+    seconds_owed += min(now - last_frame, 100.0) / 1000.0
+    last_frame = now
+    while seconds_owed > 0.0 and not @round.pile.is_settled() {
+      seconds_owed -= playback.seconds_for_step(@round.pile)
+      @round.step()
+    }
+  }
+}

@@ -1,11 +1,12 @@
 // What the page's tests share.
-import test_tabs { BrowserTab, TestColor, css, open_tab, wait }
+import test_tabs { BrowserTab, TestColor, becomes_true, css, open_tab, wait }
 import ./camera { Camera }
 import ./stand { RowCount, Stand }
 import ./vector { Vector }
 
 pub fn open_game() -> BrowserTab {
   tab = open_tab("/")
+  tab.set_frame_rate(10)
   wait(100ms)
   tab
 }
@@ -25,3 +26,21 @@ pub fn color_at(tab: BrowserTab, rows: RowCount, x: F64, y: F64) -> TestColor {
 pub fn is_ripe(color: TestColor) -> Bool { color.r > 190 and color.r > color.g + 70 }
 pub fn is_brown(color: TestColor) -> Bool { 170 > color.r > color.g > color.r - 70 }
 pub fn is_white(color: TestColor) -> Bool { min(color.r, min(color.g, color.b)) > 200 }
+
+pub fn set_aim(tab: BrowserTab, height: Int, strength: Int) {
+  tab.type("Height", "{height}")
+  tab.type("Strength", "{strength}")
+}
+
+pub fn wait_for_verdict(tab: BrowserTab) {
+  expect becomes_true(20s, () => not tab.has_text(css(".chalkboard"), "…"))
+}
+
+pub fn throw(tab: BrowserTab, height: Int, strength: Int) {
+  set_aim(tab, height, strength)
+  tab.click("Throw")
+  wait_for_verdict(tab)
+}
+
+pub fn score(tab: BrowserTab) -> List<Text> { tab.texts(css(".chalkboard dd")) }
+pub fn remark(tab: BrowserTab) -> Text { tab.texts(css(".remark")).join("") }

@@ -51,9 +51,9 @@ fn firmness_of(letter: Str) -> Int {
 
 // The bigger a fresh tomato is, the riper it is.
 pub table fresh_firmness(girth: Girth) -> Int {
-  :small  => 220
+  :small  => 260
   :medium => 240
-  :large  => 170
+  :large  => 220
 }
 
 const names = """

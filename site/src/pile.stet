@@ -127,14 +127,6 @@ fn has_strayed(body: Body, stand: Stand) -> Bool {
   body.is_on_counter() and body.velocity.length() < stray_speed
 }
 
-// Takes that many steps, or fewer if it settles first.
-pub fn Pile.advance(edit self, steps: Int) {
-  for _ in 0..steps {
-    if @is_settled() { return }
-    @step()
-  }
-}
-
 pub fn Pile.settle(edit self) {
   while not @is_settled() { @step() }
 }

@@ -43,7 +43,7 @@ pub fn Round.throw(edit self, aim: Aim) -> Bool {
   true
 }
 
-pub fn Round.advance(edit self, steps: Int) { @pile.advance(steps) }
+pub fn Round.step(edit self) { @pile.step() }
 
 pub fn Round.stars(self) -> Stars? {
   claim (result is not none) == @is_over()

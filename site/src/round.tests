@@ -5,7 +5,7 @@ fn play(level: Level, aims: [Aim]) -> Round {
   for aim in aims {
     expect round.throw(aim)
     expect round.stars() is none
-    round.advance(20_000)
+    while not round.pile.is_settled() { round.step() }
   }
 
   round

@@ -1,12 +1,14 @@
 // The canvas.
 import browser
 import ./art/pen { Pen }
-import ./art/picture
+import ./art/picture { Scene }
 import ./game
 
 pub view Stage() {
   var pen: Pen? = none
   var pixel_width = 960
+
+  live scene = Scene { pile: game.round.pile, aim: game.ready_aim }
 
   fn attach(canvas: HTMLCanvasElement) {
     @pen = canvas.get_context("2d").map(context => Pen { context })
@@ -16,11 +18,11 @@ pub view Stage() {
   }
 
   task paint {
-    restart on @pen, @pixel_width, game.round.pile
+    restart on @pen, @pixel_width, @scene
 
     if @pen is some(pen) {
       pen.resize(@pixel_width)
-      picture.draw(pen, game.round.pile)
+      picture.draw(pen, @scene)
     }
   }
 

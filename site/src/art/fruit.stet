@@ -35,7 +35,7 @@ pub fn draw_skin(pen: Pen, tomato: Tomato, pose: Pose) {
 fn skin_color(tomato: Tomato, lighter: F64) -> Text {
   if tomato.is_bruised() { return "hsl(20 30% {45.0 + lighter}%)" }
   firm = ((F64(tomato.identity.firmness) - 70.0) / 190.0).clamp(0.0, 1.0)
-  hue = 342.0 + 34.0 * firm + 10.0 * firm * firm
+  hue = 342.0 + 36.0 * firm
   "hsl({hue} {70.0 + 22.0 * firm}% {32.0 + 26.0 * firm + lighter}%)"
 }
 

@@ -1,4 +1,5 @@
 // Draws the whole picture, from back to front.
+import ../aim { Aim }
 import ../camera { Camera }
 import ../physics { Contact }
 import ../pile { Pile }
@@ -6,19 +7,32 @@ import ../vector { Vector }
 import ./fruit { Pose }
 import ./pen { Pen, at }
 import ./scenery
+import ./sling
 
 // Anything lighter than this is a touch, and not a load.
 const least_drawn_force = 0.05
 
-pub fn draw(pen: Pen, pile: Pile) {
+// All that the picture shows. `aim` is none unless the player can throw.
+pub data Scene { pile: Pile, aim: Aim? }
+
+pub fn draw(pen: Pen, scene: Scene) {
+  pile = scene.pile
   camera = Camera(pile.stand)
   pen.look_through(camera)
   scenery.draw_street(pen, camera)
   scenery.draw_mat(pen, pile.stand)
   scenery.draw_counter(pen, camera, pile.stand)
-  draw_pile(pen, pile, at(pile.stand.band(), 3.0))
+  sling.draw(pen, camera, pile, scene.aim)
+  draw_pile(pen, pile, sight_in(scene))
   scenery.draw_crate(pen, camera, pile.stand)
   scenery.draw_awning(pen, camera)
+}
+
+// Everyone watches the tomato that's about to be thrown, or else the one that's moving fastest.
+fn sight_in(scene: Scene) -> Vector {
+  if scene.aim is some(aim) { return aim.hold(scene.pile.stand) }
+  moving = scene.pile.bodies.filter(body => body.is_in_play() and body.velocity.length() > 3.0)
+  moving.max_by(body => body.velocity.length().ordered_bits())?.position else at(-3.0, -3.0)
 }
 
 // The faces go over the lines, so that both can be read.

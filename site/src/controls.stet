@@ -1,0 +1,96 @@
+// The chalkboard with the score, and the controls for a throw.
+import icons { Icon }
+import ./aim { max_height }
+import ./game
+import ./level { fresh_firmness }
+import ./tomato { Girth }
+
+// The counts are blank while anything moves, since the display is only judged at rest.
+pub view Chalkboard() {
+  live verdict = game.round.pile.verdict()
+  live stand = game.round.pile.stand
+
+  <section class="chalkboard" aria-label="Score">
+    <h2>{game.round.level.title}</h2>
+    <dl>
+      <Tally label="Sound fruit" count={@verdict?.sound} note="of {@stand.places().size}"/>
+      <Tally
+        label="Complete rows"
+        count={@verdict.map(it => it.complete_row_count())}
+        note="of {@stand.rows}"
+      />
+      <Tally label="Bruised" count={@verdict?.bruised} note="on show"/>
+      <Tally label="Throws" count={game.round.throws.size} note="(par {game.round.level.par()})"/>
+    </dl>
+  </section>
+}
+
+view Tally(label: Str, count: Int?, note: Str) {
+  <div>
+    <dt>{label}</dt>
+    <dd>
+      <b>
+        if count is some(number) { "{number}" } else { "…" }
+      </b>
+      " {note}"
+    </dd>
+  </div>
+}
+
+pub view ThrowControls() {
+  <section class="throwing" aria-label="Your throw">
+    <div class="basket" role="group" aria-label="Basket">
+      for girth in Girth.all { <BasketChoice girth={girth}/> }
+    </div>
+    <div class="dial">
+      <span>"Height"</span>
+      <input
+        type="range"
+        aria-label="Height"
+        min="0"
+        max={max_height(game.round.pile.stand)}
+        value={Int(game.aim.height)}
+        on.input={game.set_height(value)}
+      />
+      <span class="number">
+        if game.aim.height == 0 { "roll" } else { "{game.aim.height}" }
+      </span>
+    </div>
+    <div class="dial">
+      <span>"Strength"</span>
+      <input
+        type="range"
+        aria-label="Strength"
+        min="1"
+        max="100"
+        value={Int(game.aim.strength)}
+        on.input={game.set_strength(value)}
+      />
+      <span class="number">"{game.aim.strength}"</span>
+    </div>
+    <button class="primary throw" disabled={not game.round.can_throw()} on.click={game.throw()}>
+      "Throw"
+    </button>
+  </section>
+}
+
+view BasketChoice(girth: Girth) {
+  live left = game.round.in_basket(girth)
+
+  <button
+    aria-label="{girth.label}, {@left} left"
+    aria-pressed={game.aim.girth == girth and @left > 0}
+    disabled={@left == 0}
+    on.click={game.pick(girth)}
+  >
+    <span class="fruit-icon {girth.name}-fruit"></span>
+    <b>"{girth.label} ×{@left}"</b>
+    <small>"takes {fresh_firmness(girth)} N"</small>
+  </button>
+}
+
+pub view RoundButtons() {
+  <div class="round-buttons">
+    <button on.click={game.start_again()}><Icon name={icons.rotate_ccw}/>"Start again"</button>
+  </div>
+}

@@ -1,0 +1,33 @@
+// Plays the physics at a pace that the eye can follow. A blow is over in a fiftieth of a second, so
+// it's shown in slow motion, and the last of the settling is hurried along.
+import ./physics { steps_per_second }
+import ./pile { Pile }
+
+// A contact that's harder than this is a blow, and not just weight.
+pub const least_blow = 12.0
+
+// How long the pile's next step should be on the screen for.
+pub fn seconds_for_step(pile: Pile) -> F64 { 1.0 / F64(steps_per_second) / pace(pile) }
+
+fn pace(pile: Pile) -> F64 {
+  if hardest_blow(pile) > least_blow { return 0.06 }
+  var pace = 3.0
+  for body in pile.bodies {
+    if not body.is_in_play() { continue }
+    speed = body.velocity.length()
+    top_speed = if pile.stand.is_on_mat(body.position) { 7.0 } else { 26.0 }
+    if speed > 1.0 { pace = min(pace, min(1.0, top_speed / speed)) }
+  }
+
+  pace
+}
+
+// The greatest force that any two tomatoes have on each other.
+pub fn hardest_blow(pile: Pile) -> F64 {
+  var hardest = 0.0
+  for contact in pile.contacts {
+    if contact.second is not none { hardest = max(hardest, contact.force) }
+  }
+
+  hardest
+}
