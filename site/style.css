@@ -101,6 +101,8 @@ canvas {
 .dial { display: grid; font-size: 0.9rem; grid-template-columns: 4rem 1fr 1.9rem; align-items: center; gap: 0.5rem }
 .dial input { min-width: 0 }
 .dial .number { text-align: end }
+.outlook { display: grid; place-items: center; min-height: 2.6em; font-size: 0.9rem; line-height: 1.3; text-align: center }
+.outlook.danger { font-weight: bold }
 .throw { height: 2.9rem; font-size: 1.1rem }
 .round-buttons { display: grid; grid-template-columns: 1fr 1fr; gap: 0.4rem }
 

@@ -1,4 +1,4 @@
-import test_tabs { wait }
+import test_tabs { css, wait }
 import ./helpers {
   color_at, is_brown, is_ripe, is_white, open_game, remark, score, set_aim, throw, wait_for_verdict,
 }
@@ -65,4 +65,18 @@ test "starting again in the middle of a throw sets out a fresh display, and keep
   wait(3s)
   expect score(tab) == ["5 of 6", "2 of 3", "1 on show", "0 (par 1)"]
   expect tab.is_visible("Medium, 2 left") and tab.value("Height") == "32"
+}
+
+test "the forecast names the first tomato to be hit, and warns of a bruise" {
+  tab = open_game()
+  set_aim(tab, 32, 60)
+  expect tab.texts(css(".outlook")) == ["Hits Ezra with 99 N. That one's bruised already."]
+  set_aim(tab, 17, 40)
+  expect tab.texts(css(".outlook:not(.danger)")) == ["Hits Cosmo with 64 N. Cosmo can take 180."]
+  set_aim(tab, 17, 100)
+  expect tab.texts(css(".outlook.danger"))
+    == ["Hits Cosmo with 256 N. That will bruise Cosmo and Gino."]
+  tab.click("Small, 1 left")
+  set_aim(tab, 53, 100)
+  expect tab.texts(css(".outlook")) == ["This will miss the display."]
 }

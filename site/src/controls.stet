@@ -3,6 +3,7 @@ import icons { Icon }
 import ./aim { max_height }
 import ./game
 import ./level { fresh_firmness }
+import ./remarks
 import ./tomato { Girth }
 
 // The counts are blank while anything moves, since the display is only judged at rest.
@@ -68,10 +69,19 @@ pub view ThrowControls() {
       />
       <span class="number">"{game.aim.strength}"</span>
     </div>
+    <Outlook/>
     <button class="primary throw" disabled={not game.round.can_throw()} on.click={game.throw()}>
       "Throw"
     </button>
   </section>
+}
+
+view Outlook() {
+  live is_harmful = game.outlook is some(it) and not it.casualties(game.round.pile).is_empty()
+
+  <p class="outlook" class.danger={@is_harmful}>
+    if game.outlook is some(forecast) { {remarks.describe_forecast(forecast, game.round.pile)} }
+  </p>
 }
 
 view BasketChoice(girth: Girth) {

@@ -1,5 +1,6 @@
 // The state of the game, and everything that a player can do to it.
 import ./aim { Aim, max_height }
+import ./forecast { Forecast, forecast }
 import ./levels { levels }
 import ./playback
 import ./round { Round }
@@ -11,6 +12,12 @@ pub var round = Round(levels[0])
 pub var aim = Aim { girth: :medium, height: 18, strength: 40 }
 
 pub live ready_aim: Aim? = if @round.can_throw() { @aim } else { none }
+
+pub live outlook: Forecast? = if @ready_aim is some(aim) {
+  forecast(@round.pile, aim)
+} else {
+  none
+}
 
 pub fn start_again() { @round = Round(@round.level) }
 

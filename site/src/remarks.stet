@@ -1,4 +1,5 @@
 // What the grocer has to say about a round.
+import ./forecast { Forecast }
 import ./pile { Pile }
 import ./round { Round }
 import ./tomato { Tomato }
@@ -45,4 +46,17 @@ fn names_of(pile: Pile, ids: [Int]) -> Text {
   names = ids.map(id => pile.tomatoes[id].name())
   if names.size <= 2 { return names.join(" and ") }
   "{names[..names.size - 1].join(", ")} and {names[names.size - 1]}"
+}
+
+pub fn describe_forecast(forecast: Forecast, pile: Pile) -> Text {
+  blow = forecast.blow else return "This will miss the display."
+  victim = pile.tomatoes[blow.victim]
+  hit = "Hits {victim.name()} with {newtons(blow.force)} N."
+  casualties = forecast.casualties(pile)
+  if not casualties.is_empty() {
+    return "{hit} That will bruise {names_of(pile, casualties)}."
+  }
+
+  if victim.is_bruised() { return "{hit} That one's bruised already." }
+  "{hit} {victim.name()} can take {victim.identity.firmness}."
 }

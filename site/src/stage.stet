@@ -8,7 +8,7 @@ pub view Stage() {
   var pen: Pen? = none
   var pixel_width = 960
 
-  live scene = Scene { pile: game.round.pile, aim: game.ready_aim }
+  live scene = Scene { pile: game.round.pile, aim: game.ready_aim, forecast: game.outlook }
 
   fn attach(canvas: HTMLCanvasElement) {
     @pen = canvas.get_context("2d").map(context => Pen { context })

@@ -1,6 +1,7 @@
 // Draws the whole picture, from back to front.
 import ../aim { Aim }
 import ../camera { Camera }
+import ../forecast { Forecast }
 import ../physics { Contact }
 import ../pile { Pile }
 import ../vector { Vector }
@@ -12,8 +13,8 @@ import ./sling
 // Anything lighter than this is a touch, and not a load.
 const least_drawn_force = 0.05
 
-// All that the picture shows. `aim` is none unless the player can throw.
-pub data Scene { pile: Pile, aim: Aim? }
+// All that the picture shows. There's no aim or forecast unless the player can throw.
+pub data Scene { pile: Pile, aim: Aim?, forecast: Forecast? }
 
 pub fn draw(pen: Pen, scene: Scene) {
   pile = scene.pile
@@ -22,6 +23,7 @@ pub fn draw(pen: Pen, scene: Scene) {
   scenery.draw_street(pen, camera)
   scenery.draw_mat(pen, pile.stand)
   scenery.draw_counter(pen, camera, pile.stand)
+  if scene.forecast is some(forecast) { sling.draw_forecast(pen, pile, forecast) }
   sling.draw(pen, camera, pile, scene.aim)
   draw_pile(pen, pile, sight_in(scene))
   scenery.draw_crate(pen, camera, pile.stand)

@@ -1,6 +1,7 @@
 // The elastic band, and the tomato that's drawn back against it.
 import ../aim { Aim }
 import ../camera { Camera }
+import ../forecast { Forecast }
 import ../pile { Pile }
 import ../vector { Vector }
 import ./fruit { Pose }
@@ -32,4 +33,23 @@ fn wrap_around(center: Vector, radius: F64) -> List<Vector> {
     angle = (F64(index) - 4.0) * 0.25
     center + at(-angle.cos(), angle.sin()) * (radius + 0.08)
   })
+}
+
+// A dotted line leads to a ring where the tomato will first touch. They're red if it will bruise.
+pub fn draw_forecast(pen: Pen, pile: Pile, forecast: Forecast) {
+  color = if forecast.casualties(pile).is_empty() { band_color } else { "#d0021b" }
+  radius = pile.bodies[forecast.thrown].girth.radius
+  var last = forecast.path[0]
+  for position in forecast.path {
+    if (position - last).length() < 0.5 { continue }
+    last = position
+    pen.disc(position, 0.11, "#ffffffcc")
+    pen.disc(position, 0.075, color)
+  }
+
+  if forecast.blow is not none {
+    landing = forecast.path[forecast.path.size - 1]
+    pen.disc(landing, radius, "#ffffff66")
+    pen.ring(landing, radius, color, 0.07, dash: 0.2)
+  }
 }
