@@ -34,9 +34,14 @@ canvas {
   display: block;
   width: 100%;
   aspect-ratio: 1.6;
+  touch-action: none;
+  user-select: none;
+  cursor: grab;
   border-radius: 14px;
   box-shadow: 0 2px 10px #4a2a1040;
 }
+
+canvas.held { cursor: grabbing }
 
 /* The grocer's speech bubble, whose tail points up at him. */
 .remark {

@@ -1,10 +1,11 @@
 import ./controls { Chalkboard, RoundButtons, ThrowControls }
 import ./game
+import ./keys
 import ./remarks
 import ./stage { Stage }
 
 view Page() {
-  <main>
+  <main on.keydown={keys.press(event)}>
     <header><h1>"Swap the Bruised Tomato"</h1></header>
     <div class="play">
       <div class="stage"><Stage/></div>

@@ -2,6 +2,7 @@
 import icons { Icon }
 import ./aim { max_height }
 import ./game
+import ./keys
 import ./level { fresh_firmness }
 import ./remarks
 import ./tomato { Girth }
@@ -43,7 +44,7 @@ pub view ThrowControls() {
     <div class="basket" role="group" aria-label="Basket">
       for girth in Girth.all { <BasketChoice girth={girth}/> }
     </div>
-    <div class="dial">
+    <div class="dial" on.keydown={keys.keep_arrows(event)}>
       <span>"Height"</span>
       <input
         type="range"
@@ -57,7 +58,7 @@ pub view ThrowControls() {
         if game.aim.height == 0 { "roll" } else { "{game.aim.height}" }
       </span>
     </div>
-    <div class="dial">
+    <div class="dial" on.keydown={keys.keep_arrows(event)}>
       <span>"Strength"</span>
       <input
         type="range"

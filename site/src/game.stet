@@ -5,6 +5,7 @@ import ./levels { levels }
 import ./playback
 import ./round { Round }
 import ./tomato { Girth }
+import ./vector { Vector }
 
 pub var round = Round(levels[0])
 
@@ -27,6 +28,14 @@ pub fn pick(girth: Girth) {
 
 pub fn set_height(height: Int) { @aim.height = height.clamp(0, max_height(@round.pile.stand)) }
 pub fn set_strength(strength: Int) { @aim.strength = strength.clamp(1, 100) }
+
+pub fn hold_at(point: Vector) { @aim = @aim.held_at(@round.pile.stand, point) }
+
+pub fn set_aim(wanted: Aim) {
+  pick(wanted.girth)
+  set_height(wanted.height)
+  set_strength(wanted.strength)
+}
 
 pub fn throw() {
   if not @round.throw(@aim) { return }

@@ -44,3 +44,11 @@ pub fn throw(tab: BrowserTab, height: Int, strength: Int) {
 
 pub fn score(tab: BrowserTab) -> List<Text> { tab.texts(css(".chalkboard dd")) }
 pub fn remark(tab: BrowserTab) -> Text { tab.texts(css(".remark")).join("") }
+
+pub fn aim_shown(tab: BrowserTab) -> List<Text> { tab.texts(css(".dial .number")) }
+pub fn throws_shown(tab: BrowserTab) -> Text { score(tab)[3] }
+
+pub fn point_at(tab: BrowserTab, rows: RowCount, x: F64, y: F64) {
+  pixel = pixel_of(tab, rows, x, y)
+  tab.point_at(css("canvas"), pixel.x, pixel.y)
+}

@@ -3,6 +3,7 @@ import browser
 import ./art/pen { Pen }
 import ./art/picture { Scene }
 import ./game
+import ./grip
 
 pub view Stage() {
   var pen: Pen? = none
@@ -26,5 +27,14 @@ pub view Stage() {
     }
   }
 
-  <canvas role="img" aria-label="The display" on.mount={attach(element)}></canvas>
+  <canvas
+    role="img"
+    aria-label="The display"
+    class.held={grip.is_held}
+    on.mount={attach(element)}
+    on.pointerdown={grip.press(event)}
+    on.pointermove={grip.move(event)}
+    on.pointerup={grip.release(event)}
+    on.pointercancel={grip.cancel()}
+  ></canvas>
 }
