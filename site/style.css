@@ -78,13 +78,15 @@ canvas.held { cursor: grabbing }
   b { color: var(--chalk); font: bold 1.6rem / 1.1 var(--font-heading); font-variant-numeric: lining-nums }
 }
 
+aside button:not(.primary), .levels button { background: var(--card); box-shadow: 0 1px 2px #4a2a1040 }
+.basket button[aria-pressed="true"], .levels button[aria-current="true"] { box-shadow: 0 0 0 2px var(--primary) }
+
 .basket {
   display: grid;
   grid-template-columns: repeat(3, 1fr);
   gap: 0.4rem;
 
   button { display: grid; justify-items: center; gap: 0; height: auto; padding: 0.4rem 0.2rem }
-  button[aria-pressed="true"] { border-color: var(--primary); box-shadow: 0 0 0 2px var(--primary) }
   b { font-size: 0.85rem }
   small { color: var(--muted-foreground); font-size: 0.75rem }
 }
@@ -111,7 +113,47 @@ canvas.held { cursor: grabbing }
 .throw { height: 2.9rem; font-size: 1.1rem }
 .round-buttons { display: grid; grid-template-columns: 1fr 1fr; gap: 0.4rem }
 
+/* The card covers the band, which has done its work, and leaves the display in view. */
+.result {
+  position: absolute;
+  top: 16%;
+  left: 3%;
+  display: grid;
+  justify-items: center;
+  gap: 0.5rem;
+  width: max(31%, 13rem);
+  padding: 1rem;
+  border-radius: 14px;
+  background: var(--card);
+  box-shadow: 0 6px 24px #4a2a1060;
+  text-align: center;
+  animation: arrive 0.35s ease-out;
+
+  h2 { font: bold 1.4rem var(--font-heading) }
+  .stars { font-size: 2.5rem }
+}
+
+@keyframes arrive { from { opacity: 0; scale: 0.85 } }
+
+.stars { color: light-dark(#d5cab6, #55493e); line-height: 1; white-space: nowrap }
+.stars .earned { color: #eda100 }
+
+.levels {
+  grid-column: 1 / -1;
+  display: grid;
+  grid-template-columns: repeat(12, 1fr);
+  gap: 0.4rem;
+
+  button { display: grid; justify-items: center; gap: 0; height: auto; padding: 0.3rem 0 }
+}
+
+@media (prefers-reduced-motion: reduce) {
+  .result { animation: none }
+}
+
 @media (max-width: 50rem) {
+  .result { position: static; width: auto; margin-top: 0.75rem }
+  .levels { grid-template-columns: repeat(6, 1fr) }
   main { grid-template-columns: minmax(0, 1fr); padding: 0.5rem }
   h1 { font-size: 1.25rem }
   .remark { min-height: 4.6rem; font-size: 1rem }

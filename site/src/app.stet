@@ -2,13 +2,17 @@ import ./controls { Chalkboard, RoundButtons, ThrowControls }
 import ./game
 import ./keys
 import ./remarks
+import ./results { LevelRow, ResultCard }
 import ./stage { Stage }
 
 view Page() {
   <main on.keydown={keys.press(event)}>
     <header><h1>"Swap the Bruised Tomato"</h1></header>
     <div class="play">
-      <div class="stage"><Stage/></div>
+      <div class="stage">
+        <Stage/>
+        if game.round.stars() is some(stars) { <ResultCard stars={stars}/> }
+      </div>
       <p class="remark" role="status">{remarks.remark_on(game.round)}</p>
     </div>
     <aside>
@@ -16,5 +20,6 @@ view Page() {
       <ThrowControls/>
       <RoundButtons/>
     </aside>
+    <LevelRow/>
   </main>
 }

@@ -13,7 +13,7 @@ pub view Chalkboard() {
   live stand = game.round.pile.stand
 
   <section class="chalkboard" aria-label="Score">
-    <h2>{game.round.level.title}</h2>
+    <h2>"{game.level_index + 1}. {game.round.level.title}"</h2>
     <dl>
       <Tally label="Sound fruit" count={@verdict?.sound} note="of {@stand.places().size}"/>
       <Tally
@@ -103,5 +103,9 @@ view BasketChoice(girth: Girth) {
 pub view RoundButtons() {
   <div class="round-buttons">
     <button on.click={game.start_again()}><Icon name={icons.rotate_ccw}/>"Start again"</button>
+    <button disabled={not game.round.pile.is_settled()} on.click={game.take_hint()}>
+      <Icon name={icons.lightbulb}/>
+      if game.round.hint() is none { "Retry with hint" } else { "Hint" }
+    </button>
   </div>
 }

@@ -1,13 +1,20 @@
 // The state of the game, and everything that a player can do to it.
+import storage
 import ./aim { Aim, max_height }
 import ./forecast { Forecast, forecast }
 import ./levels { levels }
 import ./playback
-import ./round { Round }
+import ./progress { Progress }
+import ./round { Round, Stars }
 import ./tomato { Girth }
 import ./vector { Vector }
 
-pub var round = Round(levels[0])
+live saved = storage.slot("progress", Progress {})
+pub live progress = @saved.value
+pub live total_stars = levels.sum(level => Int(@progress.stars_for(level.title)))
+
+pub var level_index = @progress.place_to_resume(levels)
+pub var round = Round(levels[@level_index])
 
 // The aim outlasts a throw and a fresh start, so that a player can correct it a little at a time.
 pub var aim = Aim { girth: :medium, height: 18, strength: 40 }
@@ -20,7 +27,20 @@ pub live outlook: Forecast? = if @ready_aim is some(aim) {
   none
 }
 
-pub fn start_again() { @round = Round(@round.level) }
+pub fn open_level(index: Int) {
+  @level_index = index
+  @round = Round(levels[index])
+  set_aim(@aim)
+}
+
+pub fn start_again() { open_level(@level_index) }
+
+// Lines up the next throw of a known solution, which means starting again if the player has left
+// it.
+pub fn take_hint() {
+  if @round.hint() is none { start_again() }
+  if @round.hint() is some(hint) { set_aim(hint) }
+}
 
 pub fn pick(girth: Girth) {
   if @round.in_basket(girth) > 0 { @aim.girth = girth }
@@ -33,12 +53,16 @@ pub fn hold_at(point: Vector) { @aim = @aim.held_at(@round.pile.stand, point) }
 
 pub fn set_aim(wanted: Aim) {
   pick(wanted.girth)
+  pick_what_is_left()
   set_height(wanted.height)
   set_strength(wanted.strength)
 }
 
 pub fn throw() {
-  if not @round.throw(@aim) { return }
+  if @round.throw(@aim) { pick_what_is_left() }
+}
+
+fn pick_what_is_left() {
   if @round.in_basket(@aim.girth) == 0 {
     for girth in Girth.all { pick(girth) }
   }
@@ -59,5 +83,12 @@ task play_out {
       seconds_owed -= playback.seconds_for_step(@round.pile)
       @round.step()
     }
+
+    if @round.stars() is some(stars) { finish(stars) }
   }
+}
+
+fn finish(stars: Stars) {
+  title = @round.level.title
+  @saved.change(it => it.record(title, stars))
 }

@@ -1,0 +1,61 @@
+// The card that ends a round, and the row of levels.
+import icons { Icon }
+import ./game
+import ./levels { levels }
+import ./round { Stars }
+
+table headline(stars: Stars) -> Str {
+  3    => "A perfect swap!"
+  2    => "Good as new"
+  1    => "Better than it was"
+  else => "What a mess"
+}
+
+pub view ResultCard(stars: Stars) {
+  live verdict = game.round.pile.verdict() else game.round.as_found
+  live has_next = game.level_index + 1 < levels.size
+
+  <section class="result" aria-label="Result">
+    <StarRow stars={stars}/>
+    <h2>{headline(stars)}</h2>
+    <p>
+      "{@verdict.sound.with_noun("sound tomato", "sound tomatoes")} and "
+      "{@verdict.complete_row_count().with_noun("complete row", "complete rows")}, "
+      "in {game.round.throws.size.with_noun("throw", "throws")}."
+    </p>
+    if stars == 2 {
+      <p class="muted">"Do it in {game.round.level.par()} for the third star."</p>
+    }
+    if stars < 2 { <p class="muted">"The basket is empty."</p> }
+    if stars >= 2 and @has_next {
+      <button class="primary" autofocus on.click={game.open_level(game.level_index + 1)}>
+        "Next display"<Icon name={icons.arrow_right}/>
+      </button>
+    } else if stars >= 2 {
+      <p>"That was the last display. You have {game.total_stars} of {levels.size * 3} stars."</p>
+    } else {
+      <button class="primary" autofocus on.click={game.start_again()}>"Try again"</button>
+    }
+  </section>
+}
+
+view StarRow(stars: Stars) {
+  <span class="stars" role="img" aria-label="{stars} of 3 stars">
+    for star in 1..=3 { <span class.earned={star <= stars}>"★"</span> }
+  </span>
+}
+
+pub view LevelRow() {
+  <nav class="levels" aria-label="Displays">
+    for index, level in levels key index {
+      <button
+        aria-label="Display {index + 1}: {level.title}"
+        aria-current={index == game.level_index}
+        on.click={game.open_level(index)}
+      >
+        <b>"{index + 1}"</b>
+        <StarRow stars={game.progress.stars_for(level.title)}/>
+      </button>
+    }
+  </nav>
+}

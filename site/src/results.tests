@@ -1,0 +1,89 @@
+import test_tabs { BrowserTab, css, wait }
+import ./helpers { aim_shown, open_game, score, throw, wait_for_verdict }
+
+with test_tabs
+
+fn stars_in(tab: BrowserTab, selector: Str) -> Int { tab.count(css("{selector} .earned")) }
+
+fn throw_as_hinted(tab: BrowserTab) {
+  tab.click("Hint")
+  tab.click("Throw")
+  wait_for_verdict(tab)
+}
+
+test "the hints mend every display in turn, in the browser's own arithmetic" {
+  set_time_limit(3m)
+  tab = open_game()
+  for index, level in levels {
+    expect tab.texts(css(".chalkboard h2")) == ["{index + 1}. {level.title}"]
+    for _ in level.solution { throw_as_hinted(tab) }
+    expect stars_in(tab, ".result") == 3
+    if index + 1 < levels.size { tab.click("Next display") }
+  }
+
+  expect tab.is_visible("21 sound tomatoes and 6 complete rows, in 4 throws.")
+  expect tab.is_visible("That was the last display. You have 36 of 36 stars.")
+}
+
+test "the best result is kept through a worse one and a reload" {
+  tab = open_game()
+  throw(tab, 32, 60)
+  tab.click("Start again")
+  tab.click("Small, 1 left")
+  throw(tab, 53, 100)
+  tab.click("Medium, 2 left")
+  throw(tab, 32, 60)
+  expect stars_in(tab, ".result") == 2 and tab.is_visible("Do it in 1 for the third star.")
+  tab.reload()
+  expect stars_in(tab, ".levels button:first-child") == 3 and stars_in(tab, ".levels") == 3
+  expect tab.texts(css(".chalkboard h2")) == ["2. The Far End"]
+}
+
+test "two tabs keep each other's stars" {
+  (first, second) = (open_game(), open_game())
+  second.click("Display 2: The Far End")
+  for tab in [first, second] {
+    tab.click("Hint")
+    tab.click("Throw")
+  }
+
+  for tab in [first, second] { wait_for_verdict(tab) }
+  wait(100ms)
+  expect stars_in(first, ".levels") == 6 and stars_in(second, ".levels") == 6
+}
+
+test "an empty basket ends the round" {
+  tab = open_game()
+  for _ in 0..4 { throw(tab, 0, 1) }
+  expect tab.is_visible("5 sound tomatoes and 2 complete rows, in 4 throws.")
+  expect tab.is_visible("The basket is empty.") and stars_in(tab, ".result") == 0
+  tab.click("Try again")
+  expect tab.count(css(".result")) == 0 and tab.is_enabled("Throw")
+}
+
+test "a hint after a throw of one's own says that it starts again, and does" {
+  tab = open_game()
+  throw(tab, 17, 100)
+  tab.click("Retry with hint")
+  expect score(tab) == ["5 of 6", "2 of 3", "1 on show", "0 (par 1)"]
+  expect aim_shown(tab) == ["32", "60"]
+}
+
+test "leaving a level in the middle of a throw earns nothing, and the aim stays in reach" {
+  tab = open_game()
+  tab.click("Display 10: Saturday Rush")
+  tab.click("Hint")
+  tab.click("Throw")
+  wait(500ms)
+  tab.click("Display 1: Top of the Heap")
+  wait(5s)
+  expect stars_in(tab, ".levels") == 0 and aim_shown(tab) == ["53", "60"]
+  expect score(tab) == ["5 of 6", "2 of 3", "1 on show", "0 (par 1)"]
+}
+
+test "saved progress that can't be read is ignored" {
+  tab = open_game()
+  tab.store(:local, "progress", `{"best":{"Top of the Heap":7}}`)
+  tab.reload()
+  expect stars_in(tab, ".levels") == 0 and tab.is_enabled("Throw")
+}
