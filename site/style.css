@@ -129,6 +129,7 @@ aside button:not(.primary), .levels button { background: var(--card); box-shadow
   text-align: center;
   animation: arrive 0.35s ease-out;
 
+  h2, p { margin: 0 }
   h2 { font: bold 1.4rem var(--font-heading) }
   .stars { font-size: 2.5rem }
 }

@@ -1,8 +1,16 @@
 // What the grocer has to say about a round.
+import ./art/grocer { Mood }
 import ./forecast { Forecast }
 import ./pile { Pile }
 import ./round { Round }
 import ./tomato { Tomato }
+
+pub fn mood_in(round: Round) -> Mood {
+  now = round.pile.verdict() else return :alarmed
+  before = round.before_throw.verdict() else round.as_found
+  if now.is_perfect() { return :delighted }
+  if now.bruised > before.bruised or now.sound < before.sound { :cross } else { :watchful }
+}
 
 pub fn remark_on(round: Round) -> Text {
   if not round.pile.is_settled() { return "Steady… steady…" }

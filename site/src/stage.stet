@@ -4,12 +4,18 @@ import ./art/pen { Pen }
 import ./art/picture { Scene }
 import ./game
 import ./grip
+import ./remarks
 
 pub view Stage() {
   var pen: Pen? = none
   var pixel_width = 960
 
-  live scene = Scene { pile: game.round.pile, aim: game.ready_aim, forecast: game.outlook }
+  live scene = Scene {
+    pile: game.round.pile,
+    aim: game.ready_aim,
+    forecast: game.outlook,
+    mood: remarks.mood_in(game.round),
+  }
 
   fn attach(canvas: HTMLCanvasElement) {
     @pen = canvas.get_context("2d").map(context => Pen { context })

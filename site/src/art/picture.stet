@@ -6,6 +6,7 @@ import ../physics { Contact }
 import ../pile { Pile }
 import ../vector { Vector }
 import ./fruit { Pose }
+import ./grocer { Mood }
 import ./pen { Pen, at }
 import ./scenery
 import ./sling
@@ -14,13 +15,14 @@ import ./sling
 const least_drawn_force = 0.05
 
 // All that the picture shows. There's no aim or forecast unless the player can throw.
-pub data Scene { pile: Pile, aim: Aim?, forecast: Forecast? }
+pub data Scene { pile: Pile, aim: Aim?, forecast: Forecast?, mood: Mood }
 
 pub fn draw(pen: Pen, scene: Scene) {
   pile = scene.pile
   camera = Camera(pile.stand)
   pen.look_through(camera)
   scenery.draw_street(pen, camera)
+  grocer.draw(pen, pile.stand, scene.mood, sight_in(scene))
   scenery.draw_mat(pen, pile.stand)
   scenery.draw_counter(pen, camera, pile.stand)
   if scene.forecast is some(forecast) { sling.draw_forecast(pen, pile, forecast) }
