@@ -1,13 +1,24 @@
+import icons { Icon }
 import ./controls { Chalkboard, RoundButtons, ThrowControls }
 import ./game
 import ./keys
 import ./remarks
 import ./results { LevelRow, ResultCard }
+import ./sound
 import ./stage { Stage }
 
 view Page() {
   <main on.keydown={keys.press(event)}>
-    <header><h1>"Swap the Bruised Tomato"</h1></header>
+    <header>
+      <h1>"Swap the Bruised Tomato"</h1>
+      <button
+        class="ghost icon"
+        aria-label={if sound.is_muted { "Turn sound on" } else { "Turn sound off" }}
+        on.click={sound.toggle()}
+      >
+        <Icon name={if sound.is_muted { icons.volume_x } else { icons.volume_2 }}/>
+      </button>
+    </header>
     <div class="play">
       <div class="stage">
         <Stage/>

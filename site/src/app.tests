@@ -80,3 +80,10 @@ test "the forecast names the first tomato to be hit, and warns of a bruise" {
   set_aim(tab, 53, 100)
   expect tab.texts(css(".outlook")) == ["This will miss the display."]
 }
+
+test "the sound stays off after a reload" {
+  tab = open_game()
+  tab.click("Turn sound off")
+  tab.reload()
+  expect tab.is_visible("Turn sound on")
+}

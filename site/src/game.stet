@@ -1,11 +1,14 @@
 // The state of the game, and everything that a player can do to it.
 import storage
 import ./aim { Aim, max_height }
+import ./effects
 import ./forecast { Forecast, forecast }
+import ./frames
 import ./levels { levels }
 import ./playback
 import ./progress { Progress }
 import ./round { Round, Stars }
+import ./sound
 import ./tomato { Girth }
 import ./vector { Vector }
 
@@ -31,6 +34,7 @@ pub fn open_level(index: Int) {
   @level_index = index
   @round = Round(levels[index])
   set_aim(@aim)
+  effects.clear()
 }
 
 pub fn start_again() { open_level(@level_index) }
@@ -59,7 +63,9 @@ pub fn set_aim(wanted: Aim) {
 }
 
 pub fn throw() {
-  if @round.throw(@aim) { pick_what_is_left() }
+  if not @round.throw(@aim) { return }
+  sound.twang()
+  pick_what_is_left()
 }
 
 fn pick_what_is_left() {
@@ -71,24 +77,24 @@ fn pick_what_is_left() {
 task play_out {
   run while not @round.pile.is_settled()
 
-  var last_frame = await Window.next_frame()
-  var seconds_owed = 0.0
+  var time = await Window.next_frame(), seconds_owed = 0.0
   loop {
-    now = await Window.next_frame()
-
-    // A hidden tab gets no frames, so a long gap counts as a short one.
-    seconds_owed += min(now - last_frame, 100.0) / 1000.0
-    last_frame = now
+    (now, seconds) = await frames.next(time)
+    time = now
+    seconds_owed += seconds
+    before = copy @round.pile
     while seconds_owed > 0.0 and not @round.pile.is_settled() {
       seconds_owed -= playback.seconds_for_step(@round.pile)
       @round.step()
     }
 
+    effects.show_changes(before, @round.pile)
     if @round.stars() is some(stars) { finish(stars) }
   }
 }
 
 fn finish(stars: Stars) {
+  if stars >= 2 { effects.celebrate(@round.pile.stand) }
   title = @round.level.title
   @saved.change(it => it.record(title, stars))
 }

@@ -2,6 +2,7 @@
 import browser
 import ./art/pen { Pen }
 import ./art/picture { Scene }
+import ./effects
 import ./game
 import ./grip
 import ./remarks
@@ -15,6 +16,7 @@ pub view Stage() {
     aim: game.ready_aim,
     forecast: game.outlook,
     mood: remarks.mood_in(game.round),
+    sparks: effects.flying,
   }
 
   fn attach(canvas: HTMLCanvasElement) {

@@ -4,6 +4,7 @@ import ../camera { Camera }
 import ../forecast { Forecast }
 import ../physics { Contact }
 import ../pile { Pile }
+import ../sparks { Spark }
 import ../vector { Vector }
 import ./fruit { Pose }
 import ./grocer { Mood }
@@ -15,7 +16,7 @@ import ./sling
 const least_drawn_force = 0.05
 
 // All that the picture shows. There's no aim or forecast unless the player can throw.
-pub data Scene { pile: Pile, aim: Aim?, forecast: Forecast?, mood: Mood }
+pub data Scene { pile: Pile, aim: Aim?, forecast: Forecast?, mood: Mood, sparks: List<Spark> }
 
 pub fn draw(pen: Pen, scene: Scene) {
   pile = scene.pile
@@ -29,6 +30,7 @@ pub fn draw(pen: Pen, scene: Scene) {
   sling.draw(pen, camera, pile, scene.aim)
   draw_pile(pen, pile, sight_in(scene))
   scenery.draw_crate(pen, camera, pile.stand)
+  for spark in scene.sparks { draw_spark(pen, spark) }
   scenery.draw_awning(pen, camera)
 }
 
@@ -67,4 +69,26 @@ fn draw_force(pen: Pen, contact: Contact) {
   heat = (contact.force / 25.0).clamp(0.0, 1.0)
   pen.line(ends, "#3a100b66", width + 0.06)
   pen.line(ends, "hsl(52 100% {97.0 - 37.0 * heat}%)", width)
+}
+
+fn draw_spark(pen: Pen, spark: Spark) {
+  size = min(spark.life_left() * 2.0, 1.0)
+  match spark.kind {
+    :juice => pen.disc(
+      spark.position,
+      0.15 * size,
+      if spark.number % 3 == 0 { "#f7d774" } else { "#c81e12" },
+    )
+    :dust => pen.disc(spark.position, 0.45 * size, "#fffaf0bb")
+    :confetti => {
+      turn = F64(spark.number) + spark.age * 7.0
+      pen.oval(
+        spark.position,
+        0.24 * size,
+        0.11 * size,
+        "hsl({spark.number * 47} 85% 55%)",
+        turn: turn,
+      )
+    }
+  }
 }
