@@ -43,6 +43,22 @@ canvas {
 
 canvas.held { cursor: grabbing }
 
+.tag {
+  position: absolute;
+  display: grid;
+  padding: 0.3rem 0.6rem;
+  translate: -50% calc(-100% - 0.25rem);
+  border-radius: 8px;
+  background: var(--slate);
+  color: var(--chalk);
+  font-size: 0.8rem;
+  line-height: 1.3;
+  white-space: nowrap;
+  pointer-events: none;
+}
+
+.roll-call { width: 50rem; max-width: calc(100vw - 1rem) }
+
 /* The grocer's speech bubble, whose tail points up at him. */
 .remark {
   position: relative;
@@ -78,7 +94,7 @@ canvas.held { cursor: grabbing }
   b { color: var(--chalk); font: bold 1.6rem / 1.1 var(--font-heading); font-variant-numeric: lining-nums }
 }
 
-aside button:not(.primary), .levels button { background: var(--card); box-shadow: 0 1px 2px #4a2a1040 }
+.basket button, .round-buttons > button, .levels button { background: var(--card); box-shadow: 0 1px 2px #4a2a1040 }
 .basket button[aria-pressed="true"], .levels button[aria-current="true"] { box-shadow: 0 0 0 2px var(--primary) }
 
 .basket {

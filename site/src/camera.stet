@@ -19,3 +19,8 @@ pub fn Camera.point_at(self, x: F64, y: F64, width: F64) -> Vector {
   scale = @width() / width
   Vector { x: @left + x * scale, y: @top - y * scale }
 }
+
+// How far across and down the canvas a point in the world is.
+pub fn Camera.percent_of(self, point: Vector) -> Vector {
+  Vector { x: (point.x - @left) / @width(), y: (@top - point.y) / (@top - @bottom) } * 100.0
+}

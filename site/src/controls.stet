@@ -2,6 +2,7 @@
 import icons { Icon }
 import ./aim { max_height }
 import ./game
+import ./inspector { RollCallButton }
 import ./keys
 import ./level { fresh_firmness }
 import ./remarks
@@ -107,5 +108,6 @@ pub view RoundButtons() {
       <Icon name={icons.lightbulb}/>
       if game.round.hint() is none { "Retry with hint" } else { "Hint" }
     </button>
+    <RollCallButton/>
   </div>
 }

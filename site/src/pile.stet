@@ -5,6 +5,7 @@ import ./judge { Exhibit, Verdict, judge }
 import ./physics { Body, Contact }
 import ./stand { Place, Stand }
 import ./tomato { Girth, Identity, Tomato }
+import ./vector { Vector }
 
 // The pile has settled once nothing has moved faster than this, for this many steps.
 const still_speed = 0.06
@@ -169,4 +170,8 @@ pub fn Pile.load_on(self, id: Int) -> F64 {
 
 pub fn Pile.in_play(self) -> List<Int> {
   List.filled_by(@bodies.size, id => id).filter(id => @bodies[id].is_in_play())
+}
+
+pub fn Pile.tomato_at(self, point: Vector) -> Int? {
+  @bodies.find_where(it => it.is_in_play() and (it.position - point).length() < it.girth.radius)
 }

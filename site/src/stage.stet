@@ -5,6 +5,7 @@ import ./art/picture { Scene }
 import ./effects
 import ./game
 import ./grip
+import ./inspector
 import ./remarks
 
 pub view Stage() {
@@ -40,9 +41,21 @@ pub view Stage() {
     aria-label="The display"
     class.held={grip.is_held}
     on.mount={attach(element)}
-    on.pointerdown={grip.press(event)}
-    on.pointermove={grip.move(event)}
+    on.pointerdown={
+      grip.press(event)
+      inspect(event)
+    }
+    on.pointermove={
+      grip.move(event)
+      inspect(event)
+    }
+    on.pointerleave={if not event.touch { inspector.point_at(none) }}
     on.pointerup={grip.release(event)}
     on.pointercancel={grip.cancel()}
   ></canvas>
+  <inspector.Tag/>
+}
+
+fn inspect(event: PointerEvent) {
+  inspector.point_at(if grip.is_held { none } else { grip.point_of(event) })
 }

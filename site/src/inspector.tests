@@ -1,0 +1,42 @@
+import test_tabs { BrowserTab, css }
+import ./helpers { open_game, throw }
+
+with test_tabs
+
+fn tag_at(tab: BrowserTab, x: F64, y: F64) -> List<Text> {
+  helpers.point_at(tab, 3, x, y)
+  tab.texts(css(".tag > *"))
+}
+
+test "a tag says who a tomato is, what it can take and what it carries" {
+  tab = open_game()
+  expect tag_at(tab, 0.0, 4.5) == ["Ezra", "Bruised for good", "Carrying 0.0 N"]
+  expect tag_at(tab, 1.0, 2.8) == ["Dina", "Can take 180 N", "Carrying 0.5 N"]
+
+  // The bottom row carries three tomatoes. The top one's weight runs straight down the two sides,
+  // so that comes to one each.
+  for x in [-2.0, 0.0, 2.0] { expect tag_at(tab, x, 1.0)[2] == "Carrying 1.0 N" }
+  expect tag_at(tab, 3.0, 7.0) == []
+}
+
+test "the roll call follows each tomato through a throw" {
+  tab = open_game()
+  throw(tab, 17, 100)
+  tab.click("Roll call")
+  expect column(tab, 1)
+    == ["Zita", "Alf", "Bea", "Cosmo", "Dina", "Ezra", "Fern", "Gino", "Hugo", "Iris"]
+
+  // Gino drove the middle row along by one place, which pushed Dina off its far end.
+  expect column(tab, 3)[3..8]
+    == ["Row 2, place 2", "Gone for sauce", "Row 3, place 1", "In the basket", "Row 2, place 1"]
+  expect column(tab, 4)[3..8] == ["180", "180", "110", "260", "240"]
+  expect column(tab, 5)[6..8] == ["0", "256"]
+  expect column(tab, 6)[3..8] == ["Bruised", "Sound", "Came bruised", "Sound", "Bruised"]
+  tab.press("t")
+  tab.click("Close")
+  expect helpers.throws_shown(tab) == "1 (par 1)"
+}
+
+fn column(tab: BrowserTab, number: Int) -> List<Text> {
+  tab.texts(css("tbody tr[aria-rowindex] > :nth-child({number})"))
+}
