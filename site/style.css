@@ -57,6 +57,18 @@ canvas.held { cursor: grabbing }
   pointer-events: none;
 }
 
+.caption {
+  position: absolute;
+  top: 13%;
+  left: 2%;
+  padding: 0.2rem 0.8rem;
+  border-radius: 1rem;
+  background: var(--slate);
+  color: var(--chalk);
+  font-weight: bold;
+  pointer-events: none;
+}
+
 .roll-call { width: 50rem; max-width: calc(100vw - 1rem) }
 
 /* The grocer's speech bubble, whose tail points up at him. */

@@ -3,6 +3,7 @@ import ./controls { Chalkboard, RoundButtons, ThrowControls }
 import ./game
 import ./keys
 import ./remarks
+import ./replay
 import ./results { LevelRow, ResultCard }
 import ./sound
 import ./stage { Stage }
@@ -22,7 +23,7 @@ view Page() {
     <div class="play">
       <div class="stage">
         <Stage/>
-        if game.round.stars() is some(stars) { <ResultCard stars={stars}/> }
+        if not replay.is_playing and game.round.stars() is some(stars) { <ResultCard stars={stars}/> }
       </div>
       <p class="remark" role="status">{remarks.remark_on(game.round)}</p>
     </div>

@@ -6,6 +6,7 @@ import ./inspector { RollCallButton }
 import ./keys
 import ./level { fresh_firmness }
 import ./remarks
+import ./replay
 import ./tomato { Girth }
 
 // The counts are blank while anything moves, since the display is only judged at rest.
@@ -107,6 +108,10 @@ pub view RoundButtons() {
     <button disabled={not game.round.pile.is_settled()} on.click={game.take_hint()}>
       <Icon name={icons.lightbulb}/>
       if game.round.hint() is none { "Retry with hint" } else { "Hint" }
+    </button>
+    <button disabled={not replay.can_start} on.click={replay.toggle()}>
+      <Icon name={icons.snail}/>
+      if replay.is_playing { "Stop replay" } else { "Slow replay" }
     </button>
     <RollCallButton/>
   </div>

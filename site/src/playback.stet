@@ -31,3 +31,8 @@ pub fn hardest_blow(pile: Pile) -> F64 {
 
   hardest
 }
+
+// From here on, there's nothing more to see.
+pub fn is_nearly_still(pile: Pile) -> Bool {
+  pile.bodies.all(body => not body.is_in_play() or body.velocity.length() < 0.1)
+}

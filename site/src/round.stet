@@ -43,6 +43,13 @@ pub fn Round.throw(edit self, aim: Aim) -> Bool {
   true
 }
 
+// The pile as it was at the moment that the latest throw was let go.
+pub fn Round.latest_throw(self) -> Pile? {
+  var pile = copy @before_throw
+  _ = pile.throw(try @throws.last())
+  pile
+}
+
 pub fn Round.step(edit self) { @pile.step() }
 
 pub fn Round.stars(self) -> Stars? {

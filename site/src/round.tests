@@ -37,6 +37,14 @@ test "a size that has run out can't be thrown" {
   expect round.throws.size == 1 and round.stars() is none
 }
 
+test "the latest throw plays out again to the very same end" {
+  round = play(levels[2], levels[2].solution)
+  var again = round.latest_throw() else panic("there have been two throws")
+  again.settle()
+  expect again == round.pile
+  expect Round(levels[2]).latest_throw() is none
+}
+
 test "hints follow the solution until the player leaves it" {
   level = levels[2]
   expect Round(level).hint() == level.solution[0]

@@ -7,18 +7,17 @@ import ./game
 import ./grip
 import ./inspector
 import ./remarks
+import ./replay
+
+live scene = if replay.pile is some(pile) {
+  Scene { pile, aim: none, forecast: none, mood: :alarmed, sparks: effects.flying }
+} else {
+  Scene { pile: game.round.pile, aim: game.ready_aim, forecast: game.outlook, mood: remarks.mood_in(game.round), sparks: effects.flying }
+}
 
 pub view Stage() {
   var pen: Pen? = none
   var pixel_width = 960
-
-  live scene = Scene {
-    pile: game.round.pile,
-    aim: game.ready_aim,
-    forecast: game.outlook,
-    mood: remarks.mood_in(game.round),
-    sparks: effects.flying,
-  }
 
   fn attach(canvas: HTMLCanvasElement) {
     @pen = canvas.get_context("2d").map(context => Pen { context })
@@ -53,7 +52,7 @@ pub view Stage() {
     on.pointerup={grip.release(event)}
     on.pointercancel={grip.cancel()}
   ></canvas>
-  <inspector.Tag/>
+  if replay.is_playing { <p class="caption">"Slow replay"</p> } else { <inspector.Tag/> }
 }
 
 fn inspect(event: PointerEvent) {

@@ -1,0 +1,43 @@
+// Watching the latest throw again, slowly. It's played on a copy, so the round isn't touched.
+import ./effects
+import ./frames
+import ./game
+import ./pile { Pile }
+import ./playback
+
+const speed = 0.3
+
+pub var pile: Pile? = none
+
+pub live is_playing = @pile is not none
+pub live can_start = game.round.pile.is_settled() and not game.round.throws.is_empty()
+
+pub fn toggle() {
+  @pile = if @can_start and not @is_playing { game.round.latest_throw() } else { none }
+}
+
+task play {
+  run while @is_playing
+
+  var time = await Window.next_frame(), seconds_owed = 0.0
+  loop {
+    (now, seconds) = await frames.next(time)
+    time = now
+    before = copy (@pile else return)
+    var after = copy before
+    seconds_owed += seconds * speed
+    while seconds_owed > 0.0 and not playback.is_nearly_still(after) {
+      seconds_owed -= playback.seconds_for_step(after)
+      after.step()
+    }
+
+    effects.show_changes(before, after)
+    @pile = if playback.is_nearly_still(after) { none } else { after }
+  }
+}
+
+task stop_when_play_goes_on {
+  restart on game.round.throws, game.round.level, game.aim
+
+  @pile = none
+}
