@@ -25,10 +25,10 @@ main {
 }
 
 main > header { grid-column: 1 / -1; display: flex; align-items: center; gap: 0.25rem }
-h1 { margin-inline-end: auto; color: var(--primary-text); font-size: 1.75rem }
+h1 { margin: 0 auto 0 0; color: var(--primary-text); font-size: 1.75rem }
 aside, .play, .throwing { display: grid; gap: 0.75rem }
 
-.stage { position: relative }
+.stage, .picture { position: relative }
 
 canvas {
   display: block;
@@ -43,19 +43,32 @@ canvas {
 
 canvas.held { cursor: grabbing }
 
-.tag {
+.tag, .prompt {
+  --fill: var(--slate);
+  --tail: 50%;
   position: absolute;
   display: grid;
   padding: 0.3rem 0.6rem;
-  translate: -50% calc(-100% - 0.25rem);
+  translate: calc(-1 * var(--tail)) calc(-100% - 0.15rem);
   border-radius: 8px;
-  background: var(--slate);
+  background: var(--fill);
   color: var(--chalk);
   font-size: 0.8rem;
   line-height: 1.3;
   white-space: nowrap;
   pointer-events: none;
 }
+
+.tag::after, .prompt::after {
+  content: "";
+  position: absolute;
+  top: calc(100% - 1px);
+  left: calc(var(--tail) - 0.4rem);
+  border: 0.4rem solid transparent;
+  border-top-color: var(--fill);
+}
+
+.prompt { --fill: #34508c; --tail: 22%; font-weight: bold; text-align: center }
 
 .caption {
   position: absolute;
@@ -69,6 +82,9 @@ canvas.held { cursor: grabbing }
   pointer-events: none;
 }
 
+.help { width: 36rem }
+.help li { margin-block: 0.4rem }
+.help h2 { outline: none }
 .roll-call { width: 50rem; max-width: calc(100vw - 1rem) }
 
 /* The grocer's speech bubble, whose tail points up at him. */

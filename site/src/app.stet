@@ -1,6 +1,7 @@
 import icons { Icon }
 import ./controls { Chalkboard, RoundButtons, ThrowControls }
 import ./game
+import ./help { HelpButton }
 import ./keys
 import ./remarks
 import ./replay
@@ -12,6 +13,7 @@ view Page() {
   <main on.keydown={keys.press(event)}>
     <header>
       <h1>"Swap the Bruised Tomato"</h1>
+      <HelpButton/>
       <button
         class="ghost icon"
         aria-label={if sound.is_muted { "Turn sound on" } else { "Turn sound off" }}
@@ -23,7 +25,9 @@ view Page() {
     <div class="play">
       <div class="stage">
         <Stage/>
-        if not replay.is_playing and game.round.stars() is some(stars) { <ResultCard stars={stars}/> }
+        if not replay.is_playing and game.round.stars() is some(stars) {
+          <ResultCard stars={stars}/>
+        }
       </div>
       <p class="remark" role="status">{remarks.remark_on(game.round)}</p>
     </div>

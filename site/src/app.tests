@@ -87,3 +87,24 @@ test "the sound stays off after a reload" {
   tab.reload()
   expect tab.is_visible("Turn sound on")
 }
+
+test "a new player is shown what to do, until their first throw" {
+  tab = open_game()
+  expect tab.count(css(".prompt")) == 1
+  tab.click("How to play")
+  expect tab.has_text(css("dialog"), "it never recovers")
+  tab.click("Got it")
+  throw(tab, 17, 40)
+  expect tab.count(css(".prompt")) == 0
+}
+
+test "the page fits a phone, with the picture and the Throw button both in view" {
+  tab = open_game()
+  tab.resize(360, 700)
+  wait(200ms)
+  expect not tab.overflows_horizontally(css("html"))
+  button = tab.bounding_box("Throw")
+  expect button.y + button.height <= 700.0
+}
+
+test "random clicks and keys break nothing" { open_game().run_random_steps(80) }

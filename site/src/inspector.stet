@@ -87,12 +87,12 @@ pub view RollCallButton() {
 view RollCall(pile: Pile, on.close) {
   live entries = List.filled_by(pile.tomatoes.size, id => entry_for(pile, id))
   live columns = [
-    data_table.column("name", "Name"),
-    data_table.column("size", "Size"),
+    data_table.column("name", "Name", width: 90),
+    data_table.column("size", "Size", width: 90),
     data_table.column("place", "Where"),
     data_table.column("firmness", "Firmness (N)", numeric: true),
-    data_table.column("hardest_knock", "Hardest knock (N)", numeric: true),
-    data_table.column("condition", "Condition"),
+    data_table.column("hardest_knock", "Hardest knock (N)", width: 170, numeric: true),
+    data_table.column("condition", "Condition", width: 150),
   ]
   live table = data_table.table(@entries, entry => entry.name, @columns, is_paged: false)
 

@@ -51,7 +51,10 @@ pub view LevelRow() {
       <button
         aria-label="Display {index + 1}: {level.title}"
         aria-current={index == game.level_index}
-        on.click={game.open_level(index)}
+        on.click={
+          game.open_level(index)
+          Window.scroll_into_view("picture")
+        }
       >
         <b>"{index + 1}"</b>
         <StarRow stars={game.progress.stars_for(level.title)}/>

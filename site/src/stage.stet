@@ -2,17 +2,25 @@
 import browser
 import ./art/pen { Pen }
 import ./art/picture { Scene }
+import ./camera { Camera }
 import ./effects
 import ./game
 import ./grip
 import ./inspector
 import ./remarks
 import ./replay
+import ./vector { Vector }
 
 live scene = if replay.pile is some(pile) {
   Scene { pile, aim: none, forecast: none, mood: :alarmed, sparks: effects.flying }
 } else {
-  Scene { pile: game.round.pile, aim: game.ready_aim, forecast: game.outlook, mood: remarks.mood_in(game.round), sparks: effects.flying }
+  Scene {
+    pile: game.round.pile,
+    aim: game.ready_aim,
+    forecast: game.outlook,
+    mood: remarks.mood_in(game.round),
+    sparks: effects.flying,
+  }
 }
 
 pub view Stage() {
@@ -35,24 +43,37 @@ pub view Stage() {
     }
   }
 
-  <canvas
-    role="img"
-    aria-label="The display"
-    class.held={grip.is_held}
-    on.mount={attach(element)}
-    on.pointerdown={
-      grip.press(event)
-      inspect(event)
-    }
-    on.pointermove={
-      grip.move(event)
-      inspect(event)
-    }
-    on.pointerleave={if not event.touch { inspector.point_at(none) }}
-    on.pointerup={grip.release(event)}
-    on.pointercancel={grip.cancel()}
-  ></canvas>
-  if replay.is_playing { <p class="caption">"Slow replay"</p> } else { <inspector.Tag/> }
+  <div class="picture" id="picture">
+    <canvas
+      role="img"
+      aria-label="A pyramid of tomatoes on a market stall. The roll call lists each one."
+      class.held={grip.is_held}
+      on.mount={attach(element)}
+      on.pointerdown={
+        grip.press(event)
+        inspect(event)
+      }
+      on.pointermove={
+        grip.move(event)
+        inspect(event)
+      }
+      on.pointerleave={if not event.touch { inspector.point_at(none) }}
+      on.pointerup={grip.release(event)}
+      on.pointercancel={grip.cancel()}
+    ></canvas>
+    <FirstPrompt/>
+    if replay.is_playing { <p class="caption">"Slow replay"</p> } else { <inspector.Tag/> }
+  </div>
+}
+
+// Until a new player's first throw, a label hangs over the tomato.
+view FirstPrompt() {
+  if game.total_stars > 0 or not game.round.throws.is_empty() or grip.is_held { return }
+
+  stand = game.round.pile.stand
+  spot = Camera(stand).percent_of(game.aim.hold(stand) + Vector { y: 1.3 })
+
+  <p class="prompt" style.left="{spot.x}%" style.top="{spot.y}%">"Pull me back"<br/>"and let go"</p>
 }
 
 fn inspect(event: PointerEvent) {

@@ -1,0 +1,43 @@
+// How to play.
+import icons { Icon }
+import widgets/dialog
+import widgets/shortcuts
+import ./keys
+
+pub view HelpButton() {
+  var is_open = false
+
+  <button class="ghost" aria-label="How to play" on.click={@is_open = true}>
+    <Icon name={icons.circle_question_mark}/><span class="wide-only">"How to play"</span>
+  </button>
+  if @is_open { <Help on.close={@is_open = false}/> }
+}
+
+view Help(on.close) {
+  <dialog.Dialog class="help" aria-label="How to play" on.close={on.close()}>
+    <h2 tabindex="-1" autofocus>"How to play"</h2>
+    <p>
+      "The grocer won't take his display apart, so the bad tomatoes have to be swapped at speed."
+    </p>
+    <ul>
+      <li>
+        <b>"Throw. "</b>
+        "Pick a size, pull the tomato back against the band, and let go. To call it off, let go in front of the band."
+      </li>
+      <li>
+        <b>"Follow the lines. "</b>
+        "White ones show where weight is carried, and the thicker, the heavier. Yellow ones are a blow passing through."
+      </li>
+      <li>
+        <b>"Don't bruise any more. "</b>
+        "A tomato bruises when any one contact is more than its firmness, and it never recovers. Dark ones are soft, and pale ones are firm. Point at one to see what it can take, in newtons (N). A medium tomato weighs 1 N."
+      </li>
+      <li>
+        <b>"Wait for the verdict. "</b>
+        "Once it all settles, he counts the sound fruit, and the rows that have a sound tomato in every place. Complete every row for two stars, and do it in par for three. If the basket runs out first, a better display than you found earns one."
+      </li>
+    </ul>
+    <details><summary>"Keys"</summary><shortcuts.Sheet commands={keys.commands}/></details>
+    <footer><button class="primary" on.click={on.close()}>"Got it"</button></footer>
+  </dialog.Dialog>
+}
