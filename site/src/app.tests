@@ -78,7 +78,7 @@ test "the forecast names the first tomato to be hit, and warns of a bruise" {
     == ["Hits Cosmo with 256 N. That will bruise Cosmo and Gino."]
   tab.click("Small, 1 left")
   set_aim(tab, 53, 100)
-  expect tab.texts(css(".outlook")) == ["This will miss the display."]
+  expect tab.texts(css(".outlook")) == ["This won't hit any tomato."]
 }
 
 test "the sound stays off after a reload" {

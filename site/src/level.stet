@@ -39,7 +39,7 @@ pub fn Level.set_out(self) -> Pile {
 }
 
 // The letters stand for firm, ordinary, soft and very soft. An x is bruised, and a dot is a gap.
-fn firmness_of(letter: Str) -> Int {
+fn firmness_of(letter: Str) -> Size {
   match letter {
     "f" => 260
     "o" => 180
@@ -50,7 +50,7 @@ fn firmness_of(letter: Str) -> Int {
 }
 
 // The bigger a fresh tomato is, the riper it is.
-pub table fresh_firmness(girth: Girth) -> Int {
+pub table fresh_firmness(girth: Girth) -> Size {
   :small  => 260
   :medium => 240
   :large  => 220

@@ -7,8 +7,9 @@ import ./stand { Place, Stand }
 import ./tomato { Girth, Identity, Tomato }
 import ./vector { Vector }
 
-// The pile has settled once nothing has moved faster than this, for this many steps.
-const still_speed = 0.06
+// The pile has settled once nothing has moved faster than this, for this many steps. The speed is
+// tiny because a tomato that's about to topple off a hump starts out very slowly.
+const still_speed = 0.002
 const settling_steps = 250
 
 // A stray that's lying on the counter is picked up when it's slower than this.
@@ -31,6 +32,11 @@ pub type Pile {
 pub data Stock { identity: Identity, place: Place? }
 
 pub fn Pile.new(stand: Stand, stock: [Stock]) -> Pile {
+  claim result.tomatoes.size == stock.size
+  claim every id, tomato in result.tomatoes {
+    tomato.identity == stock[id].identity and tomato.is_bruised() == stock[id].identity.came_bruised
+  }
+
   tomatoes = stock.map(it => Tomato(it.identity))
   bodies = stock.map(it => first_body(stand, it))
   Pile { stand, tomatoes, bodies, contacts: [], still_steps: 0 }
@@ -141,11 +147,36 @@ pub fn Pile.verdict(self) -> Verdict? {
     }
   }
 
+  claim if result is some(verdict) {
+    verdict.sound == range_list(0, @bodies.size).count(id => @is_sound_on_show(id))
+  }
+
+  claim if result is some(verdict) {
+    every row in 0..@stand.rows {
+      verdict.complete_rows[row] == every column in 0..@stand.rows - row {
+        any id in 0..@bodies.size {
+          @is_sound_on_show(id) and @place_of(id) == Place { row, column }
+        }
+      }
+    }
+  }
+
   claim if result is some(verdict) and verdict.is_perfect() {
     every id, body in @bodies { not (body.is_in_play() and @tomatoes[id].is_bruised()) }
   }
 
   if not @is_settled() { return none }
+  judge(@exhibits(), @stand.rows)
+}
+
+fn Pile.exhibits(self) -> List<Exhibit> {
+  claim result.any(it => it.is_bruised)
+    == any id, body in @bodies { body.is_in_play() and @tomatoes[id].is_bruised() }
+  claim every place: Place {
+    result.has(Exhibit { place, is_bruised: false })
+      == any id in 0..@bodies.size { @is_sound_on_show(id) and @place_of(id) == place }
+  }
+
   var exhibits = List<Exhibit>()
   for id, body in @bodies {
     if body.is_in_play() {
@@ -153,7 +184,11 @@ pub fn Pile.verdict(self) -> Verdict? {
     }
   }
 
-  judge(exhibits, @stand.rows)
+  exhibits
+}
+
+spec fn Pile.is_sound_on_show(self, id: Int) -> Bool {
+  @bodies[id].is_in_play() and not @tomatoes[id].is_bruised()
 }
 
 pub fn Pile.place_of(self, id: Int) -> Place? {

@@ -1,5 +1,5 @@
 // A settled pyramid whose top tomato is bruised, with one of each size in the basket.
-fn pyramid(rows: stand.RowCount, firmness: Int = 200) -> Pile {
+fn pyramid(rows: stand.RowCount, firmness: Size = 200) -> Pile {
   stand = Stand { rows }
   var stock = stand.places().map(place => {
     came_bruised = place.row == rows - 1
@@ -82,4 +82,12 @@ test "any throw settles soon, with no tomato jumping, and all that stay are on t
   for body in pile.bodies {
     expect not body.is_in_play() or (stand.is_over_tray(body.position) and body.position.y > 0.0)
   }
+}
+
+test "a tomato that's teetering on a ridge isn't taken to have settled" {
+  identity = Identity { name: "Ada", girth: :medium, firmness: 200 }
+  var pile = Pile(Stand { rows: 2 }, [Stock { identity, place: Place { row: 0, column: 0 } }])
+  pile.bodies[0].position = Vector { x: 0.005, y: 1.32 }
+  pile.settle()
+  expect pile.bodies[0].position.x.is_near(1.01, 0.02)
 }

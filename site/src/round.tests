@@ -51,3 +51,22 @@ test "hints follow the solution until the player leaves it" {
   expect play(level, level.solution[..1]).hint() == level.solution[1]
   expect play(level, [miss(:small)]).hint() is none
 }
+
+test "whatever is thrown at any display, it settles, and every tomato is accounted for" (
+  aims: [Aim; 6],
+  number: u8,
+) {
+  var round = Round(levels[Int(number) % levels.size])
+  cast = round.pile.tomatoes.map(it => it.identity)
+  for aim in aims {
+    _ = round.throw(aim)
+    for _ in 0..15_000 {
+      if not round.pile.is_settled() { round.step() }
+    }
+
+    verdict = round.pile.verdict() else panic("it's still moving after 15 seconds")
+    out_of_play = round.pile.bodies.count(body => not body.is_in_play())
+    expect verdict.sound + verdict.bruised + out_of_play == cast.size
+    expect round.pile.tomatoes.map(it => it.identity) == cast
+  }
+}

@@ -64,6 +64,8 @@ pub fn Stand.is_over_tray(self, position: Vector) -> Bool { position.x.abs() < @
 
 // The place that a tomato at this position fills, if any. It's never more than one.
 pub fn Stand.place_at(self, position: Vector) -> Place? {
+  claim if result is some(place) { 0 <= place.row and 0 <= place.column < @rows - place.row }
+
   row = try ((position.y - bottom_row_y) / row_height).round().to_int(low: 0, high: @rows - 1)
   across = (position.x - @center_of(Place { row, column: 0 }).x) / column_width
   column = try across.round().to_int(low: 0, high: @rows - row - 1)

@@ -8,7 +8,7 @@ pub table Girth | label: Str | radius: F64 | weight: F64 {
 }
 
 // Everything about a tomato that never changes. Its firmness is the most force that it can take.
-pub data Identity { name: Text, girth: Girth, firmness: Int, came_bruised: Bool = false }
+pub data Identity { name: Text, girth: Girth, firmness: Size, came_bruised: Bool = false }
 
 // Other files can read these fields but can't write them, so `feel` is the only way to change one.
 pub type Tomato { pub readonly identity: Identity, pub readonly hardest_knock: F64 }

@@ -1,4 +1,4 @@
-fn fresh_tomato(firmness: Int) -> Tomato {
+fn fresh_tomato(firmness: Size) -> Tomato {
   Tomato(Identity { name: "Ada", girth: :medium, firmness })
 }
 
