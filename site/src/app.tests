@@ -1,4 +1,4 @@
-import test_tabs { css, wait }
+import test_tabs { BrowserTab, css, wait }
 import ./helpers {
   color_at, is_brown, is_ripe, is_white, open_game, remark, score, set_aim, throw, wait_for_verdict,
 }
@@ -108,3 +108,26 @@ test "the page fits a phone, with the picture and the Throw button both in view"
 }
 
 test "random clicks and keys break nothing" { open_game().run_random_steps(80) }
+
+// Counts the white points on a short level path that crosses a line.
+fn line_width(tab: BrowserTab, x: F64, y: F64) -> Int {
+  List
+    .filled_by(21, step => x + F64(step - 10) * 0.02)
+    .count(at => is_white(color_at(tab, 3, at, y)))
+}
+
+test "a line is wider where more weight is carried" {
+  tab = open_game()
+
+  // Both start at the middle row's left tomato. The outer one has the top tomato's weight too.
+  expect line_width(tab, -1.52, 1.9) > line_width(tab, -0.5, 1.9) > 0
+}
+
+test "the picture shows the tomato where it's held, and a ring where it will hit" {
+  tab = open_game()
+  bare = color_at(tab, 3, -2.4, 4.8)
+  set_aim(tab, 32, 60)
+  wait(100ms)
+  expect is_ripe(color_at(tab, 3, -11.1, 4.3))
+  expect color_at(tab, 3, -2.4, 4.8).b > bare.b + 15
+}

@@ -83,3 +83,21 @@ test "an arrow key on a slider moves only that slider" {
   tab.press_in("Strength", "up")
   expect aim_shown(tab) == ["18", "41"]
 }
+
+test "holding the throw key down throws just one" {
+  tab = open_game()
+  tab.key_down("t")
+  wait_for_verdict(tab)
+  tab.key_repeat("t")
+  tab.key_up("t")
+  expect throws_shown(tab) == "1 (par 1)"
+}
+
+test "leaving the window in the middle of a pull calls it off" {
+  tab = open_game()
+  pull_back(tab)
+  tab.hide()
+  tab.show()
+  tab.pointer_up()
+  expect aim_shown(tab) == ["18", "40"] and throws_shown(tab) == "0 (par 1)"
+}
