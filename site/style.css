@@ -28,7 +28,7 @@ main > header { grid-column: 1 / -1; display: flex; align-items: center; gap: 0.
 h1 { margin: 0 auto 0 0; color: var(--primary-text); font-size: 1.75rem }
 aside, .play, .throwing { display: grid; gap: 0.75rem }
 
-.stage, .picture { position: relative }
+.play, .picture { position: relative }
 
 canvas {
   display: block;
@@ -160,7 +160,7 @@ canvas.held { cursor: grabbing }
 /* The card covers the band, which has done its work, and leaves the display in view. */
 .result {
   position: absolute;
-  top: 16%;
+  top: 14%;
   left: 3%;
   display: grid;
   justify-items: center;
@@ -197,7 +197,7 @@ canvas.held { cursor: grabbing }
 }
 
 @media (max-width: 50rem) {
-  .result { position: static; width: auto; margin-top: 0.75rem }
+  .result { position: static; width: auto }
   .levels { grid-template-columns: repeat(6, 1fr) }
   main { grid-template-columns: minmax(0, 1fr); padding: 0.5rem }
   h1 { font-size: 1.25rem }

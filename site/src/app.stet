@@ -23,13 +23,9 @@ view Page() {
       </button>
     </header>
     <div class="play">
-      <div class="stage">
-        <Stage/>
-        if not replay.is_playing and game.round.stars() is some(stars) {
-          <ResultCard stars={stars}/>
-        }
-      </div>
+      <Stage/>
       <p class="remark" role="status">{remarks.remark_on(game.round)}</p>
+      if not replay.is_playing and game.round.stars() is some(stars) { <ResultCard stars={stars}/> }
     </div>
     <aside>
       <Chalkboard/>
