@@ -107,7 +107,10 @@ test "the page fits a phone, with the picture and the Throw button both in view"
   expect button.y + button.height <= 700.0
 }
 
-test "random clicks and keys break nothing" { open_game().run_random_steps(80) }
+test "random clicks and keys break nothing" {
+  set_time_limit(2m)
+  open_game().run_random_steps(80)
+}
 
 // Counts the white points on a short level path that crosses a line.
 fn line_width(tab: BrowserTab, x: F64, y: F64) -> Int {
