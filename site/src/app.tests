@@ -81,6 +81,36 @@ test "the forecast names the first tomato to be hit, and warns of a bruise" {
   expect tab.texts(css(".outlook")) == ["This won't hit any tomato."]
 }
 
+type Ink = red | blue
+
+// The forecast's colors along a short level path, against the pale street behind a five-row
+// display.
+fn inks_near(tab: BrowserTab, x: F64, y: F64) -> List<Ink> {
+  colors = List.filled_by(13, step => color_at(tab, 5, x + F64(step - 6) * 0.05, y))
+  Ink.all.filter(ink => colors.any(it => it.g < 120 and (it.r > it.b) == (ink == :red)))
+}
+
+test "the sentence, the line and the ring are red for a tomato that isn't the hardest hit" {
+  tab = open_game()
+  tab.click("Display 9: Overripe")
+  set_aim(tab, 26, 69)
+  wait(100ms)
+  expect tab.texts(css(".outlook:not(.danger)")) == ["Hits Vera with 111 N. Vera can take 180."]
+
+  // One path runs along the dotted line, and the other along the top of the ring.
+  expect inks_near(tab, -7.5, 3.79) == [:blue] and inks_near(tab, -4.8, 4.72) == [:blue]
+
+  set_aim(tab, 27, 75)
+  wait(100ms)
+  expect tab.texts(css(".outlook.danger")) == ["Hits Vera with 124 N. That will bruise Zita."]
+  expect inks_near(tab, -7.5, 3.88) == [:red] and inks_near(tab, -4.67, 4.81) == [:red]
+
+  tab.click("Throw")
+  wait_for_verdict(tab)
+  expect remark(tab).contains("You've bruised Zita, with 92 N against a firmness of 70.")
+  expect not remark(tab).contains("bruised Vera")
+}
+
 test "the sound stays off after a reload" {
   tab = open_game()
   tab.click("Turn sound off")
