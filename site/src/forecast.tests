@@ -1,4 +1,6 @@
+import ./aim { max_height }
 import ./levels { levels }
+import ./tomato { Girth }
 
 test "a throw goes where it's forecast to, and hits at least as hard" (aim: Aim) {
   var pile = levels[8].set_out()
@@ -25,4 +27,65 @@ test "the forecast has the whole force of a square blow" {
   _ = pile.throw(aim)
   pile.settle()
   expect blow == Blow { victim: 5, force: pile.tomatoes[7].hardest_knock }
+}
+
+// Plays a throw to the end of its first blow, which is 40 steps from when two tomatoes first meet.
+// Returns the most force that each tomato felt between the thrown one and another.
+fn play_first_blow(edit pile: Pile, thrown: Int) -> List<F64> {
+  var felt = List.filled(pile.tomatoes.size, 0.0), steps = 0
+  while steps < 40 and not pile.is_settled() and pile.bodies[thrown].is_in_play() {
+    pile.step()
+    for contact in pile.contacts {
+      second = contact.second else continue
+      if contact.first != thrown and second != thrown { continue }
+      for id in [contact.first, second] { felt[id] = max(felt[id], contact.force) }
+    }
+
+    if felt[thrown] > 0.0 { steps += 1 }
+  }
+
+  felt
+}
+
+// Makes the throw, and holds the forecast's warning to what really happened.
+fn expect_true_warning(before: Pile, aim: Aim) {
+  var pile = copy before
+  thrown = pile.throw(aim) else return
+  warned = (forecast(before, aim) else panic("the throw was allowed")).casualties(before)
+  felt = play_first_blow(edit pile, thrown)
+
+  // Nobody that it touches is bruised without a warning, and no warning is a false alarm.
+  for id, tomato in pile.tomatoes {
+    is_newly_bruised = tomato.is_bruised() and not before.tomatoes[id].is_bruised()
+    if is_newly_bruised and id != thrown and felt[id] > 0.0 { expect warned.has(id) }
+    if warned.has(id) { expect is_newly_bruised }
+  }
+
+  hurt = List.filled_by(felt.size, id => id).filter(id => {
+    not before.tomatoes[id].is_bruised() and felt[id] > F64(before.tomatoes[id].identity.firmness)
+  })
+
+  expect warned == hurt.sorted_by(id => (id == thrown, -felt[id], id))
+}
+
+test "the warning is true of the hardest throw at every height of every display" {
+  set_time_limit(2m)
+  pile = levels[each(0..levels.size)].set_out()
+  for girth in Girth.all {
+    for height in 0..=max_height(pile.stand) {
+      expect_true_warning(pile, Aim { girth, height, strength: 100 })
+    }
+  }
+}
+
+type LevelIndex = Int where 0 <= it < levels.size
+type Aims = List<Aim> where it.size <= 4
+
+test "the warning is true of every throw in a round" (index: LevelIndex, aims: Aims) {
+  var pile = levels[index].set_out()
+  for aim in aims {
+    expect_true_warning(pile, aim)
+    _ = pile.throw(aim)
+    pile.settle()
+  }
 }
