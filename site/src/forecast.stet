@@ -8,11 +8,12 @@ import ./vector { Vector }
 const longest_flight = 2 * steps_per_second
 const blow_steps = 40
 
-// `victim` is the tomato that's hit hardest.
+// The thrown tomato's contact with `victim` in one step. Both of them feel the force.
 pub data Blow { victim: Int, force: F64 }
 
-// `path` has the thrown tomato's position at each step until it touches another.
-pub data Forecast { thrown: Int, path: List<Vector>, blow: Blow? }
+// `path` has the thrown tomato's position at each step until it touches another. `blows`
+// has every contact that it has with another in the first blow, which can land on several.
+pub data Forecast { thrown: Int, path: List<Vector>, blows: List<Blow> }
 
 pub fn forecast(pile: Pile, aim: Aim) -> Forecast? {
   var trial = copy pile
@@ -21,23 +22,23 @@ pub fn forecast(pile: Pile, aim: Aim) -> Forecast? {
   while path.size < longest_flight and trial.bodies[thrown].is_in_play() {
     trial.step()
     if blows_by(thrown, trial.contacts).size > 0 {
-      return Forecast { thrown, path, blow: follow_through(edit trial, thrown) }
+      return Forecast { thrown, path, blows: follow_through(edit trial, thrown) }
     }
 
     path.push(trial.bodies[thrown].position)
   }
 
-  Forecast { thrown, path, blow: none }
+  Forecast { thrown, path, blows: [] }
 }
 
-fn follow_through(edit trial: Pile, thrown: Int) -> Blow? {
+fn follow_through(edit trial: Pile, thrown: Int) -> List<Blow> {
   var blows = List<Blow>()
   for _ in 0..blow_steps {
     blows.append(blows_by(thrown, trial.contacts))
     trial.step()
   }
 
-  blows.max_by(blow => blow.force.ordered_bits())
+  blows
 }
 
 fn blows_by(thrown: Int, contacts: [Contact]) -> List<Blow> {
@@ -53,10 +54,19 @@ fn blows_by(thrown: Int, contacts: [Contact]) -> List<Blow> {
   })
 }
 
+pub fn Forecast.hardest_blow(self) -> Blow? { @blows.max_by(blow => blow.force.ordered_bits()) }
+
 // The sound tomatoes that this first blow will bruise.
 pub fn Forecast.casualties(self, pile: Pile) -> List<Int> {
-  blow = @blow else return []
-  [blow.victim, @thrown].filter(id => {
-    not pile.tomatoes[id].is_bruised() and blow.force > F64(pile.tomatoes[id].identity.firmness)
+  claim every id, tomato in pile.tomatoes {
+    result.has(id)
+      == (not tomato.is_bruised() and any blow in @blows {
+        (id == blow.victim or id == @thrown) and blow.force > F64(tomato.identity.firmness)
+      })
+  }
+
+  hardest = @hardest_blow() else return []
+  [hardest.victim, @thrown].filter(id => {
+    not pile.tomatoes[id].is_bruised() and hardest.force > F64(pile.tomatoes[id].identity.firmness)
   })
 }

@@ -13,7 +13,7 @@ test "a throw goes where it's forecast to, and hits at least as hard" (aim: Aim)
   }
 
   pile.settle()
-  if expected.blow is some(blow) {
+  if expected.hardest_blow() is some(blow) {
     expect pile.tomatoes[blow.victim].hardest_knock >= blow.force
   }
 
@@ -23,7 +23,7 @@ test "a throw goes where it's forecast to, and hits at least as hard" (aim: Aim)
 test "the forecast has the whole force of a square blow" {
   var pile = levels[0].set_out()
   aim = levels[0].solution[0]
-  blow = forecast(pile, aim)?.blow
+  blow = forecast(pile, aim)?.hardest_blow()
   _ = pile.throw(aim)
   pile.settle()
   expect blow == Blow { victim: 5, force: pile.tomatoes[7].hardest_knock }

@@ -57,7 +57,7 @@ fn names_of(pile: Pile, ids: [Int]) -> Text {
 }
 
 pub fn describe_forecast(forecast: Forecast, pile: Pile) -> Text {
-  blow = forecast.blow else return "This won't hit any tomato."
+  blow = forecast.hardest_blow() else return "This won't hit any tomato."
   victim = pile.tomatoes[blow.victim]
   hit = "Hits {victim.name()} with {newtons(blow.force)} N."
   casualties = forecast.casualties(pile)

@@ -47,7 +47,7 @@ pub fn draw_forecast(pen: Pen, pile: Pile, forecast: Forecast) {
     pen.disc(position, 0.075, color)
   }
 
-  if forecast.blow is not none {
+  if not forecast.blows.is_empty() {
     landing = forecast.path[forecast.path.size - 1]
     pen.disc(landing, radius, "#ffffff66")
     pen.ring(landing, radius, color, 0.07, dash: 0.2)
