@@ -19,7 +19,8 @@ the keys: the arrows aim, 1 to 3 pick a size, T throws and R starts again.
 
 White lines show where weight is carried, and yellow ones show a blow. Dark tomatoes are soft, and
 pale ones are firm. Point at one to see what it can take, or open the roll call to see them all. The
-dotted line forecasts only the first blow, so a soft tomato further along can still be bruised.
+dotted line turns red if the first blow will bruise a tomato. It forecasts only that blow, so a soft
+tomato further along can still be bruised.
 Hint lines up a throw that works, and Slow replay shows the last one again.
 
 ## The rules
@@ -39,6 +40,12 @@ Where the brief was silent:
   they did at the start. Par is the length of a known solution, which may not be the shortest.
 - The pile has settled when everything has been all but still for a quarter of a second.
 - A tomato that leaves the tray is gone for good. There's no undo, since that would heal a bruise.
+- The first blow is the thrown tomato's contacts with other tomatoes, for 40 ms from its first one.
+  Later knocks, knocks against the stand or the wall, and blows passed on aren't forecast.
+- The forecast gives the tomato that's hit hardest, and that force. It warns of each sound tomato
+  that the first blow hits harder than its own firmness, the thrown one included. They go from the
+  hardest hit to the lightest, before rounding, with ties in the roll call's order and the thrown
+  one last. If anyone is warned of, the sentence, the dotted line and the ring are red.
 - Every display is open from the start, hints cost nothing, and the browser keeps your best stars.
 - The physics is tuned for play. The fruit is slippery, and the grass mat behind it drags hard,
   which is what lets one row slide while those above it stay put.
@@ -55,6 +62,9 @@ Where the brief was silent:
 - The verdict's count of sound fruit and its complete rows are exactly those of the tomatoes in
   play, and a display with a bruised one in play is never called mended. Working out which place a
   position belongs to, and which tomatoes have strayed out of play, is only tested.
+- Of the contacts found in the first blow, the forecast warns of exactly the sound tomatoes that
+  feel more than their own firmness, once each and in the order above. Finding those contacts, and
+  putting the warning into words and color, is only tested.
 - Stars come only at the end of a round. Two or more mean that it was mended, and three that it was
   within par. Recording a result never lowers a level's best.
 
@@ -64,7 +74,9 @@ Where the brief was silent:
   Random throws settle, and no tomato jumps from one spot to another.
 - Every display can be mended in par, even if each throw is a step off in height or in strength.
   All twelve are also played through in the browser.
-- The forecast and the replay agree with the real throw.
+- The forecast and the replay agree with the real throw. A tomato that's hit and bruised in the
+  first blow was warned of, and one that's warned of is sound before the throw and bruised after it.
+  That's tried at full strength for every size, height and display, and on random rounds.
 - The page: the score, remarks, tags and roll call are read back, and so are sample pixels of the
   fruit, the lines and the aim. Other tests cover interrupted pulls, a second finger, held keys, two
   tabs, reloads and a phone's screen.

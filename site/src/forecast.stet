@@ -56,6 +56,20 @@ fn blows_by(thrown: Int, contacts: [Contact]) -> List<Blow> {
 
 pub fn Forecast.hardest_blow(self) -> Blow? { @blows.max_by(blow => blow.force.ordered_bits()) }
 
+// The most force that a tomato feels in any one of the blows. The thrown one feels them all.
+fn Forecast.force_on(self, id: Int) -> F64 {
+  spec felt = @blows.filter(blow => id == blow.victim or id == @thrown)
+  claim not felt.any(blow => blow.force > result)
+  claim result == 0.0 or felt.any(blow => blow.force == result)
+
+  var hardest = 0.0
+  for blow in @blows {
+    if (id == blow.victim or id == @thrown) and blow.force > hardest { hardest = blow.force }
+  }
+
+  hardest
+}
+
 // The sound tomatoes that this first blow will bruise.
 pub fn Forecast.casualties(self, pile: Pile) -> List<Int> {
   claim every id, tomato in pile.tomatoes {
@@ -65,8 +79,17 @@ pub fn Forecast.casualties(self, pile: Pile) -> List<Int> {
       })
   }
 
-  hardest = @hardest_blow() else return []
-  [hardest.victim, @thrown].filter(id => {
-    not pile.tomatoes[id].is_bruised() and hardest.force > F64(pile.tomatoes[id].identity.firmness)
+  // Each comes once: the hardest hit first, ties in the roll call's order, and the thrown one last.
+  claim every later, b in result {
+    every a in result[..later] {
+      ranks_higher = @force_on(a) > @force_on(b) or (@force_on(a) == @force_on(b) and a < b)
+      a != @thrown and (b == @thrown or ranks_higher)
+    }
+  }
+
+  ids = List.filled_by(pile.tomatoes.size, id => id).filter(id => {
+    not pile.tomatoes[id].is_bruised() and @force_on(id) > F64(pile.tomatoes[id].identity.firmness)
   })
+
+  ids.sorted_by(id => (id == @thrown, -@force_on(id)))
 }

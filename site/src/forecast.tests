@@ -29,6 +29,23 @@ test "the forecast has the whole force of a square blow" {
   expect blow == Blow { victim: 5, force: pile.tomatoes[7].hardest_knock }
 }
 
+test "each is warned of once, hardest hit first, with ties in order and the thrown one last" {
+  // 0 to 4 can take 180 N, 5 is bruised already, and the thrown one can take 240.
+  hits = [(4, 200.0), (5, 300.0), (1, 181.0), (3, 200.5), (2, 200.0), (0, 180.0), (1, 250.0)]
+  blows = hits.map(((victim, force)) => Blow { victim, force })
+  expect Forecast { thrown: 7, path: [], blows }.casualties(levels[0].set_out()) == [1, 3, 2, 4, 7]
+}
+
+test "a knock against the wall isn't part of the first blow" {
+  var pile = levels[8].set_out()
+  aim = Aim { girth: :medium, height: 87, strength: 95 }
+  expected = forecast(pile, aim) else panic("the basket has every size")
+  expect not expected.blows.is_empty() and expected.casualties(pile).is_empty()
+  _ = pile.throw(aim)
+  _ = play_first_blow(edit pile, expected.thrown)
+  expect pile.tomatoes[expected.thrown].is_bruised()
+}
+
 // Plays a throw to the end of its first blow, which is 40 steps from when two tomatoes first meet.
 // Returns the most force that each tomato felt between the thrown one and another.
 fn play_first_blow(edit pile: Pile, thrown: Int) -> List<F64> {
@@ -69,7 +86,6 @@ fn expect_true_warning(before: Pile, aim: Aim) {
 }
 
 test "the warning is true of the hardest throw at every height of every display" {
-  set_time_limit(2m)
   pile = levels[each(0..levels.size)].set_out()
   for girth in Girth.all {
     for height in 0..=max_height(pile.stand) {
