@@ -38,7 +38,9 @@ Where the brief was silent:
 - A round ends when the display is mended or the basket is empty. Mending it earns two stars, or
   three within par. Otherwise there's one star if sound fruit and complete rows add up to more than
   they did at the start. Par is the length of a known solution, which may not be the shortest.
-- The pile has settled when everything has been all but still for a quarter of a second.
+- The pile has settled when everything has been all but still for a quarter of a second. That means
+  slower than a millionth of a medium tomato's radius a second, since one that's balanced on another
+  can creep for a long time before it topples.
 - A tomato that leaves the tray is gone for good. There's no undo, since that would heal a bruise.
 - The first blow is the thrown tomato's contacts with other tomatoes, for 40 ms from its first one.
   Later knocks, knocks against the stand or the wall, and blows passed on aren't forecast.

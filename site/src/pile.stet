@@ -8,8 +8,8 @@ import ./tomato { Girth, Identity, Tomato }
 import ./vector { Vector }
 
 // The pile has settled once nothing has moved faster than this, for this many steps. The speed is
-// tiny because a tomato that's about to topple off a hump starts out very slowly.
-const still_speed = 0.002
+// tiny because a tomato that's balanced on another can creep for seconds before it topples.
+const still_speed = 0.000001
 const settling_steps = 250
 
 // A stray that's lying on the counter is picked up when it's slower than this.

@@ -11,6 +11,7 @@ pub fn seconds_for_step(pile: Pile) -> F64 { 1.0 / F64(steps_per_second) / pace(
 
 fn pace(pile: Pile) -> F64 {
   if hardest_blow(pile) > least_blow { return 0.06 }
+  if is_nearly_still(pile) { return 5.0 }
   var pace = 3.0
   for body in pile.bodies {
     if not body.is_in_play() { continue }

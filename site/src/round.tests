@@ -1,4 +1,6 @@
+import ./aim { Height, Strength, max_height }
 import ./levels { levels }
+import ./physics
 
 fn play(level: Level, aims: [Aim]) -> Round {
   var round = Round(level)
@@ -69,4 +71,58 @@ test "whatever is thrown at any display, it settles, and every tomato is account
     expect verdict.sound + verdict.bruised + out_of_play == cast.size
     expect round.pile.tomatoes.map(it => it.identity) == cast
   }
+}
+
+// Leaves a judged display alone for ten more seconds. It mustn't stir, let alone change.
+fn expect_verdict_to_stand(judged: Pile) {
+  var pile = copy judged
+  for _ in 0..10 * physics.steps_per_second {
+    pile.step()
+    expect pile.is_settled()
+  }
+
+  expect pile.verdict() == judged.verdict() and pile.tomatoes == judged.tomatoes
+  for id, body in pile.bodies {
+    expect (body.position - judged.bodies[id].position).length() < 0.001
+  }
+}
+
+fn aim_of(girth: Girth, height: Height, strength: Strength) -> Aim {
+  Aim { girth, height, strength }
+}
+
+test "a throw that leaves a tomato balanced on another isn't judged until it has toppled" {
+  (index, aims): (Int, List<Aim>) = each(
+    (0, [aim_of(:small, 37, 37)]),
+    (6, [aim_of(:small, 48, 41)]),
+    (9, [aim_of(:small, 69, 39)]),
+    // The last of these leaves a bruised one teetering, which then falls off the tray.
+    (
+      6,
+      [
+        aim_of(:medium, 21, 57), aim_of(:small, 12, 82), aim_of(:small, 31, 87),
+        aim_of(:large, 21, 36),
+      ],
+    ),
+  )
+  expect_verdict_to_stand(play(levels[index], aims).pile)
+}
+
+test "the verdict on each display stands, as it's found and after each throw of its solution" {
+  level = levels[each(0..levels.size)]
+  for count in 0..=level.par() {
+    expect_verdict_to_stand(play(level, level.solution[..count]).pile)
+  }
+}
+
+type LevelIndex = Int where 0 <= it < levels.size
+
+test "the verdict stands after any throws" (index: LevelIndex, aims: [Aim; 3]) {
+  var round = Round(levels[index])
+  for aim in aims {
+    _ = round.throw(Aim { ..aim, height: aim.height % (max_height(round.pile.stand) + 1) })
+    while not round.pile.is_settled() { round.step() }
+  }
+
+  expect_verdict_to_stand(round.pile)
 }
