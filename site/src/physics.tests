@@ -17,6 +17,13 @@ test "a pyramid stands, and the stand carries exactly its weight" {
   expect carried.is_near(F64(bodies.size), 0.01)
 }
 
+test "a step is a millisecond" {
+  var bodies = [body_at(-200.0, 100.0, speed: 7.0)]
+  _ = run(edit bodies, Stand { rows: 3 }, 1000)
+  expect bodies[0].position.x.is_near(-193.0, 0.001)
+    and bodies[0].velocity.y.is_near(-gravity, 0.001)
+}
+
 test "a blow travels through touching fruit, and keeps its momentum" {
   var bodies = [
     body_at(-19.0, 50.0, girth: :large, speed: 40.0),

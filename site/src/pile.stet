@@ -2,7 +2,7 @@
 // are kept here, since no other file can change a Pile.
 import ./aim { Aim }
 import ./judge { Exhibit, Verdict, judge }
-import ./physics { Body, Contact }
+import ./physics { Body, Contact, steps_per_second }
 import ./stand { Place, Stand }
 import ./tomato { Girth, Identity, Tomato }
 import ./vector { Vector }
@@ -22,17 +22,19 @@ pub type Pile {
   pub readonly tomatoes: List<Tomato>,
   pub readonly bodies: List<Body>,
   pub readonly contacts: List<Contact>,
+  // How many steps in a row have passed with nothing moving.
   still_steps: Int,
 }
   claim @bodies.size == @tomatoes.size
   claim every id, body in @bodies { body.girth == @tomatoes[id].identity.girth }
-  claim @still_steps == 0 or @bodies.all(is_still)
+  claim 0 <= @still_steps <= settling_steps
+  claim @still_steps == 0 or @is_all_but_still()
 
 // A tomato as the round begins. If it has no place, it's in the basket.
 pub data Stock { identity: Identity, place: Place? }
 
 pub fn Pile.new(stand: Stand, stock: [Stock]) -> Pile {
-  claim result.tomatoes.size == stock.size
+  claim result.tomatoes.size == stock.size and result.still_steps == 0
   claim every id, tomato in result.tomatoes {
     tomato.identity == stock[id].identity and tomato.is_bruised() == stock[id].identity.came_bruised
   }
@@ -47,7 +49,19 @@ fn first_body(stand: Stand, stock: Stock) -> Body {
   Body { girth: stock.identity.girth, whereabouts: :in_play, position: stand.center_of(place) }
 }
 
-pub fn Pile.is_settled(self) -> Bool { @still_steps >= settling_steps }
+// The pile has settled when everything has been all but still for a quarter of a second.
+pub fn Pile.is_settled(self) -> Bool {
+  claim result == (4 * @still_steps >= steps_per_second)
+
+  @still_steps >= settling_steps
+}
+
+// The limit is written out, so that a slip in `still_speed` or `is_still` is noticed.
+spec fn Pile.is_all_but_still(self) -> Bool {
+  every body in @bodies {
+    body.whereabouts != :in_play or body.velocity.length() < 0.000001
+  }
+}
 
 pub fn Pile.next_in_basket(self, girth: Girth) -> Int? {
   @bodies.find_where(body => body.whereabouts == :in_basket and body.girth == girth)
@@ -59,7 +73,7 @@ pub fn Pile.throw(edit self, aim: Aim) -> Int? {
     == ((old self).is_settled()
       and any body in old @bodies { body.whereabouts == :in_basket and body.girth == aim.girth })
   claim @tomatoes == old @tomatoes
-  claim if result is none { identical(self, old self) } else { not @is_settled() }
+  claim if result is none { identical(self, old self) } else { @still_steps == 0 }
   claim if result is some(id) {
     (old @bodies)[id].whereabouts == :in_basket and @bodies[id].is_in_play()
   }
@@ -95,6 +109,10 @@ pub fn Pile.step(edit self) {
     if tomato.is_bruised() { @tomatoes[id].is_bruised() }
   }
 
+  // The wait starts again whenever anything moves or leaves, and otherwise it's one step shorter.
+  claim @still_steps
+    == if @is_calm_since(old self) { min(old @still_steps + 1, settling_steps) } else { 0 }
+
   @contacts = physics.advance(edit @bodies, @stand)
   feel_contacts(edit @tomatoes, @contacts)
   @still_steps = if @bodies.all(is_still) { min(@still_steps + 1, settling_steps) } else { 0 }
@@ -104,6 +122,11 @@ pub fn Pile.step(edit self) {
       @still_steps = 0
     }
   }
+}
+
+spec fn Pile.is_calm_since(self, before: Pile) -> Bool {
+  @is_all_but_still()
+    and every id, body in @bodies { body.whereabouts == before.bodies[id].whereabouts }
 }
 
 fn feel_contacts(edit tomatoes: [Tomato], contacts: [Contact]) {
@@ -135,18 +158,15 @@ fn has_strayed(body: Body, stand: Stand) -> Bool {
 }
 
 pub fn Pile.settle(edit self) {
+  claim @is_settled()
+
   while not @is_settled() { @step() }
 }
 
 // There's no verdict until the pile has settled.
 pub fn Pile.verdict(self) -> Verdict? {
   claim (result is not none) == @is_settled()
-  claim if result is not none {
-    every body in @bodies {
-      not body.is_in_play() or body.velocity.length() < still_speed
-    }
-  }
-
+  claim if result is not none { @is_all_but_still() }
   claim if result is some(verdict) {
     verdict.sound == range_list(0, @bodies.size).count(id => @is_sound_on_show(id))
   }

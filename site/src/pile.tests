@@ -37,6 +37,24 @@ test "there's no verdict and no second throw while anything moves" {
   }
 }
 
+test "the verdict comes a quarter of a second after the last movement, no sooner or later" (
+  aim: Aim,
+) {
+  var pile = pyramid(3)
+  _ = pile.throw(aim)
+  var calm_milliseconds = 0
+  while calm_milliseconds < 250 {
+    expect pile.verdict() is none
+    in_play = pile.in_play()
+    pile.step()
+    is_calm =
+      pile.in_play() == in_play and in_play.all(id => pile.bodies[id].velocity.length() < 0.000001)
+    calm_milliseconds = if is_calm { calm_milliseconds + 1 } else { 0 }
+  }
+
+  expect pile.verdict() is not none
+}
+
 test "a tomato can't be thrown twice" {
   var pile = pyramid(3)
   _ = pile.throw(at_the_top)
