@@ -43,14 +43,21 @@ pub fn advance(edit bodies: [Body], stand: Stand) -> List<Contact> {
     body.girth == (old bodies)[id].girth and body.whereabouts == (old bodies)[id].whereabouts
   }
 
+  claim every id, body in old bodies { body.is_in_play() or identical(bodies[id], body) }
+  claim every contact in result { is_real(contact, old bodies) }
+
   var contacts = List<Contact>()
   for id, body in bodies {
+    invariant every contact in contacts { is_real(contact, bodies) }
+
     if not body.is_in_play() { continue }
     add_tomato_contacts(edit contacts, bodies, id)
     add_stand_contacts(edit contacts, stand, body, id)
   }
 
   for contact in contacts {
+    invariant every id, body in old bodies { body.is_in_play() or identical(bodies[id], body) }
+
     bodies[contact.first].push(contact.normal, -contact.force)
     if contact.second is some(second) { bodies[second].push(contact.normal, contact.force) }
   }
@@ -60,6 +67,17 @@ pub fn advance(edit bodies: [Body], stand: Stand) -> List<Contact> {
   }
 
   contacts
+}
+
+// A contact pushes, and only on tomatoes that are in play. If it's between two, they're touching.
+spec fn is_real(contact: Contact, bodies: [Body]) -> Bool {
+  first = bodies.get(contact.first) else return false
+  is_pushing = contact.force > 0.0 and first.is_in_play()
+  id = contact.second else return is_pushing
+  second = bodies.get(id) else return false
+  gap = second.position - first.position
+  reach = first.girth.radius + second.girth.radius
+  is_pushing and second.is_in_play() and contact.first < id and gap.dot(gap) < reach * reach
 }
 
 fn Body.push(edit self, direction: Vector, force: F64) {
@@ -79,8 +97,14 @@ fn Body.move(edit self, stand: Stand) {
 }
 
 fn add_tomato_contacts(edit contacts: List<Contact>, bodies: [Body], id: Int) {
+  proved require 0 <= id < bodies.size and bodies[id].is_in_play()
+  proved require every contact in contacts { is_real(contact, bodies) }
+  claim every contact in contacts { is_real(contact, bodies) }
+
   body = bodies[id]
   for other_id in id + 1..bodies.size {
+    invariant every contact in contacts { is_real(contact, bodies) }
+
     other = bodies[other_id]
     if other.is_in_play() and body.overlaps(other.position, other.girth.radius) {
       obstacle = Obstacle { center: other.position, radius: other.girth.radius, id: other_id }
@@ -91,6 +115,15 @@ fn add_tomato_contacts(edit contacts: List<Contact>, bodies: [Body], id: Int) {
 
 // The counter and the wall each push from their nearest point, as if that were a disc of no size.
 fn add_stand_contacts(edit contacts: List<Contact>, stand: Stand, body: Body, id: Int) {
+  claim contacts.size >= (old contacts).size
+  claim every at, it in contacts {
+    if at < (old contacts).size {
+      identical(it, (old contacts)[at])
+    } else {
+      it.first == id and it.second is none and it.force > 0.0
+    }
+  }
+
   (x, y) = (body.position.x, body.position.y)
   touch_stand(edit contacts, body, id, Vector { x: stand.wall(), y }, 0.0)
   if y > 2.0 { return }

@@ -55,3 +55,35 @@ test "the wall stops even the fastest tomato" {
   _ = run(edit bodies, stand, 200)
   expect bodies[0].position.x < stand.wall() and bodies[0].velocity.x < 0.0
 }
+
+// These are small enough that most of the bodies touch.
+type Tenths = Int where -20 <= it <= 20
+data Drop { girth: Girth, x: Tenths, y: Tenths, across: Tenths, up: Tenths }
+
+// The force between two tomatoes, worked out plainly from Hertz's law.
+fn force_between(a: Body, b: Body) -> F64 {
+  (dx, dy) = (b.position.x - a.position.x, b.position.y - a.position.y)
+  distance = dx.hypot(dy)
+  squash = a.girth.radius + b.girth.radius - distance
+  if squash <= 0.0 or distance == 0.0 { return 0.0 }
+  closing = ((a.velocity.x - b.velocity.x) * dx + (a.velocity.y - b.velocity.y) * dy) / distance
+  max(200.0 * squash.pow(1.5) + 5.3 * closing * squash.sqrt(), 0.0)
+}
+
+test "two tomatoes that press together have one contact, which has their whole force" (drops: [Drop; 5]) {
+  before = drops.map(it => {
+    body = body_at(F64(it.x) / 10.0 - 20.0, F64(it.y) / 10.0 + 50.0, girth: it.girth)
+    Body { ..body, velocity: Vector { x: F64(it.across), y: F64(it.up) } }
+  })
+
+  var bodies = copy before
+  contacts = advance(edit bodies, Stand { rows: 3 })
+  expect contacts.all(it => it.second is not none)
+  for a in 0..before.size {
+    for b in 0..a {
+      between = contacts.filter(it => it.touches(a) and it.touches(b))
+      expect between.size <= 1
+      expect between.sum(it => it.force).is_near(force_between(before[a], before[b]), 0.00001)
+    }
+  }
+}

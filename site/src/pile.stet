@@ -89,11 +89,23 @@ pub fn Pile.throw(edit self, aim: Aim) -> Int? {
 
 // Moves everything on by one step of time.
 pub fn Pile.step(edit self) {
-  // Every tomato keeps its identity, and only a throw brings one into play.
+  // Every tomato keeps its identity.
   claim @tomatoes.size == old @tomatoes.size
   claim every id, tomato in @tomatoes { tomato.identity == (old @tomatoes)[id].identity }
-  claim every id, body in old @bodies {
-    body.is_in_play() or @bodies[id].whereabouts == body.whereabouts
+
+  // One that's in play stays so until it strays, and then it's gone. The others aren't touched.
+  claim every id, body in @bodies {
+    if (old @bodies)[id].whereabouts == :in_play {
+      body.whereabouts == if is_stray(body, @stand) { :gone } else { :in_play }
+    } else {
+      identical(body, (old @bodies)[id]) and identical(@tomatoes[id], (old @tomatoes)[id])
+    }
+  }
+
+  // No tomato vanishes from over the pyramid's base, or while it's up in the air.
+  claim every id, body in @bodies {
+    is_in_view = body.position.x.abs() < F64(@stand.rows) or body.position.y > 1.25
+    if (old @bodies)[id].whereabouts == :in_play and is_in_view { body.whereabouts == :in_play }
   }
 
   // A tomato bruises exactly when one contact of its own is more than its own firmness.
@@ -124,6 +136,14 @@ pub fn Pile.step(edit self) {
   }
 }
 
+// A stray is off the tray, and has either dropped into the crate or slowed down on the counter.
+spec fn is_stray(body: Body, stand: Stand) -> Bool {
+  is_past_counter = body.position.x > stand.counter_end()
+  is_in_crate = is_past_counter and body.position.y < crate_depth
+  is_lying = not is_past_counter and body.is_on_counter() and body.velocity.length() < stray_speed
+  not stand.is_over_tray(body.position) and (is_in_crate or is_lying)
+}
+
 spec fn Pile.is_calm_since(self, before: Pile) -> Bool {
   @is_all_but_still()
     and every id, body in @bodies { body.whereabouts == before.bodies[id].whereabouts }
@@ -144,7 +164,10 @@ fn feel_contacts(edit tomatoes: [Tomato], contacts: [Contact]) {
 
 spec fn is_after(tomato: Tomato, before: Tomato, id: Int, contacts: [Contact]) -> Bool {
   was_hit = any it in contacts { it.touches(id) and it.force > F64(before.identity.firmness) }
-  tomato.identity == before.identity and tomato.is_bruised() == (before.is_bruised() or was_hit)
+  is_touched = any it in contacts { it.touches(id) }
+  tomato.identity == before.identity
+    and tomato.is_bruised() == (before.is_bruised() or was_hit)
+    and (is_touched or identical(tomato, before))
 }
 
 fn is_still(body: Body) -> Bool {

@@ -109,3 +109,25 @@ test "a tomato that's teetering on a ridge isn't taken to have settled" {
   pile.settle()
   expect pile.bodies[0].position.x.is_near(1.01, 0.02)
 }
+
+// Where a lone tomato is after one step, on a stand whose tray ends at 3.03 and counter at 4.03.
+fn whereabouts_from(x: F64, y: F64, speed: F64) -> physics.Whereabouts {
+  identity = Identity { name: "Ada", girth: :medium, firmness: 200 }
+  var pile = Pile(Stand { rows: 3 }, [Stock { identity, place: Place { row: 0, column: 0 } }])
+  pile.bodies[0].position = Vector { x, y }
+  pile.bodies[0].velocity = Vector { x: speed }
+  pile.step()
+  pile.bodies[0].whereabouts
+}
+
+test whereabouts_from {
+  -2.02, 1.0, 0.0 => :in_play
+  // Beside the tray, it's picked up once it's lying on the counter and has slowed down.
+  -6.0, 1.0, 2.9  => :gone
+  -6.0, 1.0, 3.1  => :in_play
+  -6.0, 1.1, 0.0  => :in_play
+  // Past the counter's end, it falls all the way into the crate.
+  6.0, 1.0, 0.0   => :in_play
+  6.0, -4.4, 0.0  => :in_play
+  6.0, -4.6, 0.0  => :gone
+}
