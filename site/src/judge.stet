@@ -7,12 +7,22 @@ pub data Exhibit { place: Place?, is_bruised: Bool }
 // `complete_rows` has an answer for each row, from the bottom up.
 pub data Verdict { sound: Int, bruised: Int, complete_rows: List<Bool> }
 
-pub fn Verdict.complete_row_count(self) -> Int { @complete_rows.count(it => it) }
+pub fn Verdict.complete_row_count(self) -> Int {
+  claim result == @complete_rows.filter(it => it).size
 
-pub fn Verdict.is_perfect(self) -> Bool { @bruised == 0 and @complete_rows.all(it => it) }
+  @complete_rows.count(it => it)
+}
+
+// A display is mended when every row is complete and nothing bruised is left in it.
+pub fn Verdict.is_perfect(self) -> Bool {
+  claim result == (@bruised == 0 and not @complete_rows.has(false))
+
+  @bruised == 0 and @complete_rows.all(it => it)
+}
 
 pub fn judge(exhibits: [Exhibit], rows: RowCount) -> Verdict {
   claim result.sound == exhibits.count(it => not it.is_bruised)
+  claim result.bruised == exhibits.count(it => it.is_bruised)
   claim result.sound + result.bruised == exhibits.size
   claim result.complete_rows.size == rows
   claim every row in 0..rows {

@@ -70,7 +70,9 @@ fn force_between(a: Body, b: Body) -> F64 {
   max(200.0 * squash.pow(1.5) + 5.3 * closing * squash.sqrt(), 0.0)
 }
 
-test "two tomatoes that press together have one contact, which has their whole force" (drops: [Drop; 5]) {
+test "two tomatoes that press together have one contact, which has their whole force" (
+  drops: [Drop; 5],
+) {
   before = drops.map(it => {
     body = body_at(F64(it.x) / 10.0 - 20.0, F64(it.y) / 10.0 + 50.0, girth: it.girth)
     Body { ..body, velocity: Vector { x: F64(it.across), y: F64(it.up) } }

@@ -195,6 +195,11 @@ pub fn Pile.verdict(self) -> Verdict? {
   }
 
   claim if result is some(verdict) {
+    verdict.bruised == range_list(0, @bodies.size).count(id => @is_bruised_on_show(id))
+  }
+
+  claim if result is some(verdict) { verdict.complete_rows.size == @stand.rows }
+  claim if result is some(verdict) {
     every row in 0..@stand.rows {
       verdict.complete_rows[row] == every column in 0..@stand.rows - row {
         any id in 0..@bodies.size {
@@ -213,6 +218,10 @@ pub fn Pile.verdict(self) -> Verdict? {
 }
 
 fn Pile.exhibits(self) -> List<Exhibit> {
+  claim result.count(it => not it.is_bruised)
+    == range_list(0, @bodies.size).count(id => @is_sound_on_show(id))
+  claim result.count(it => it.is_bruised)
+    == range_list(0, @bodies.size).count(id => @is_bruised_on_show(id))
   claim result.any(it => it.is_bruised)
     == any id, body in @bodies { body.is_in_play() and @tomatoes[id].is_bruised() }
   claim every place: Place {
@@ -231,10 +240,24 @@ fn Pile.exhibits(self) -> List<Exhibit> {
 }
 
 spec fn Pile.is_sound_on_show(self, id: Int) -> Bool {
-  @bodies[id].is_in_play() and not @tomatoes[id].is_bruised()
+  @bodies[id].whereabouts == :in_play and not @tomatoes[id].is_bruised()
+}
+
+spec fn Pile.is_bruised_on_show(self, id: Int) -> Bool {
+  @bodies[id].whereabouts == :in_play and @tomatoes[id].is_bruised()
 }
 
 pub fn Pile.place_of(self, id: Int) -> Place? {
+  require 0 <= id < @bodies.size
+
+  claim never panics
+  claim result
+    == if @bodies[id].whereabouts == :in_play {
+      @stand.place_at(@bodies[id].position)
+    } else {
+      none
+    }
+
   if @bodies[id].is_in_play() { @stand.place_at(@bodies[id].position) } else { none }
 }
 

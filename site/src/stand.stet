@@ -66,8 +66,60 @@ pub fn Stand.is_over_tray(self, position: Vector) -> Bool { position.x.abs() < @
 pub fn Stand.place_at(self, position: Vector) -> Place? {
   claim if result is some(place) { 0 <= place.row and 0 <= place.column < @rows - place.row }
 
-  row = try ((position.y - bottom_row_y) / row_height).round().to_int(low: 0, high: @rows - 1)
+  // It's never much more than half a row or column from that place, and any nearer is enough.
+  claim if result is some(place) { is_within(position, @center_of(place), 0.501) }
+  claim every row in 0..@rows {
+    every column in 0..@rows - row {
+      if is_within(position, @center_of(Place { row, column }), 0.499) {
+        result == Place { row, column }
+      }
+    }
+  }
+
+  // Rounding errors are far too small to move a tomato to another place.
+  prove every row in 0..@rows {
+    every column in 0..@rows - row { scales_truly(self, position, row, column) }
+  } by {
+    scaling_is_true(self, position, row, column)
+  }
+
+  row = try nearest((position.y - bottom_row_y) / row_height, @rows)
   across = (position.x - @center_of(Place { row, column: 0 }).x) / column_width
-  column = try across.round().to_int(low: 0, high: @rows - row - 1)
+  column = try nearest(across, @rows - row)
   Place { row, column }
+}
+
+// The whole number that's nearest to `x`, if it's one of the first `count`.
+fn nearest(x: F64, count: RowCount) -> Int? {
+  claim if result is some(n) { 0 <= n < count and is_close(x, n, 0.5001) }
+  claim every n in 0..count {
+    if is_close(x, n, 0.4999) { result == n }
+  }
+
+  x.round().to_int(low: 0, high: count - 1)
+}
+
+spec fn is_close(x: F64, n: Int, margin: F64) -> Bool { F64(n) - margin <= x <= F64(n) + margin }
+
+// Whether a position is within this share of a column's width and a row's height from a center.
+spec fn is_within(position: Vector, center: Vector, share: F64) -> Bool {
+  (position.x - center.x).abs() <= share * column_width
+    and (position.y - center.y).abs() <= share * row_height
+}
+
+// Measuring in rows and columns agrees with measuring from the place's center.
+spec fn scales_truly(stand: Stand, position: Vector, row: Int, column: Int) -> Bool {
+  center = stand.center_of(Place { row, column })
+  up = (position.y - bottom_row_y) / row_height
+  across = (position.x - stand.center_of(Place { row, column: 0 }).x) / column_width
+  is_inside = is_close(up, row, 0.4999) and is_close(across, column, 0.4999)
+  is_outside = not (is_close(up, row, 0.5001) and is_close(across, column, 0.5001))
+  (is_inside or not is_within(position, center, 0.499))
+    and (is_outside or is_within(position, center, 0.501))
+}
+
+proof fn scaling_is_true(stand: Stand, position: Vector, row: Int, column: Int) {
+  require 0 <= row < stand.rows and 0 <= column < stand.rows - row
+
+  claim scales_truly(stand, position, row, column)
 }
