@@ -61,6 +61,20 @@ test "an empty basket ends the round" {
   expect tab.count(css(".result")) == 0 and tab.is_enabled("Throw")
 }
 
+test "a display that's better but not mended earns one star, and is where play resumes" {
+  tab = open_game()
+  tab.store(:local, "progress", `{"best":{"Top of the Heap":2,"The Far End":3}}`)
+  tab.reload()
+  tab.set_frame_rate(10)
+  throw_as_hinted(tab)
+  for _ in 0..3 { throw(tab, 0, 1) }
+  expect tab.is_visible("Better than it was") and stars_in(tab, ".result") == 1
+  expect tab.is_visible("9 sound tomatoes and 3 complete rows, in 4 throws.")
+  tab.reload()
+  expect stars_in(tab, ".levels") == 6
+  expect tab.texts(css(".chalkboard h2")) == ["3. Mind the Gap"]
+}
+
 test "a hint after a throw of one's own says that it starts again, and does" {
   tab = open_game()
   throw(tab, 17, 100)

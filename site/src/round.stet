@@ -23,11 +23,17 @@ pub fn Round.new(level: Level) -> Round {
 }
 
 pub fn Round.in_basket(self, girth: Girth) -> Int {
+  claim (result > 0)
+    == any body in @pile.bodies { body.whereabouts == :in_basket and body.girth == girth }
+
   @pile.bodies.count(body => body.whereabouts == :in_basket and body.girth == girth)
 }
 
 // A round ends when the settled display is perfect, or there's nothing left to throw.
 pub fn Round.is_over(self) -> Bool {
+  spec is_basket_empty = every body in @pile.bodies { body.whereabouts != :in_basket }
+  claim result == (@pile.verdict() is some(verdict) and (verdict.is_perfect() or is_basket_empty))
+
   verdict = @pile.verdict() else return false
   verdict.is_perfect() or Girth.all.all(girth => @in_basket(girth) == 0)
 }
@@ -58,7 +64,24 @@ pub fn Round.stars(self) -> Stars? {
     @pile.verdict() is some(verdict) and (stars >= 2) == verdict.is_perfect()
   }
 
-  claim if result == 3 { @throws.size <= @level.par() }
+  // Mending it earns three within par, which is the length of the solution, and otherwise two.
+  claim if @pile.verdict() is some(verdict) and verdict.is_perfect() {
+    result == if @throws.size <= @level.solution.size { 3 } else { 2 }
+  }
+
+  // Otherwise there's one if sound fruit and complete rows add up to more than they did.
+  claim if result is some(stars) and @pile.verdict() is some(verdict) and not verdict.is_perfect() {
+    more_fruit = verdict.sound - @as_found.sound
+    more_rows = verdict.complete_row_count() - @as_found.complete_row_count()
+    stars == if more_fruit + more_rows > 0 { 1 } else { 0 }
+  }
+
+  // No customer finds a bruised tomato in a display that earned two stars.
+  claim if result is some(stars) and stars >= 2 {
+    every id, body in @pile.bodies {
+      body.whereabouts != :in_play or not @pile.tomatoes[id].is_bruised()
+    }
+  }
 
   if not @is_over() { return none }
   verdict = try @pile.verdict()
