@@ -18,6 +18,8 @@ pub fn Level.par(self) -> Int { @solution.size }
 
 // The display as the player finds it, already at rest.
 pub fn Level.set_out(self) -> Pile {
+  claim result.is_settled() and result.basket_size() == @basket.size
+
   stand = Stand { rows: RowCount.of(@rows.size) else panic("a level has 1 to 6 rows") }
   var stock = List<Stock>()
   for place in stand.places() {

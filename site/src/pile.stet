@@ -29,6 +29,23 @@ pub type Pile {
   claim every id, body in @bodies { body.girth == @tomatoes[id].identity.girth }
   claim 0 <= @still_steps <= settling_steps
   claim @still_steps == 0 or @is_all_but_still()
+  claim every method { @follows(old self) }
+
+// What holds however much happens in between. Every tomato keeps its identity, a bruise never
+// heals, and nothing goes back to the basket or comes back once it's gone.
+pub spec fn Pile.follows(self, before: Pile) -> Bool {
+  @stand == before.stand
+    and @tomatoes.size == before.tomatoes.size
+    and every id, tomato in before.tomatoes {
+      (was, now) = (before.bodies[id].whereabouts, @bodies[id].whereabouts)
+      @tomatoes[id].identity == tomato.identity
+        and (@tomatoes[id].is_bruised() or not tomato.is_bruised())
+        and (now != :in_basket or was == :in_basket)
+        and (now == :gone or was != :gone)
+    }
+}
+
+pub spec fn Pile.basket_size(self) -> Int { @bodies.count(body => body.whereabouts == :in_basket) }
 
 // A tomato as the round begins. If it has no place, it's in the basket.
 pub data Stock { identity: Identity, place: Place? }
@@ -38,6 +55,12 @@ pub fn Pile.new(stand: Stand, stock: [Stock]) -> Pile {
   claim every id, tomato in result.tomatoes {
     tomato.identity == stock[id].identity and tomato.is_bruised() == stock[id].identity.came_bruised
   }
+
+  claim every id, body in result.bodies {
+    body.whereabouts == if stock[id].place is none { :in_basket } else { :in_play }
+  }
+
+  claim result.basket_size() == stock.count(it => it.place is none)
 
   tomatoes = stock.map(it => Tomato(it.identity))
   bodies = stock.map(it => first_body(stand, it))
@@ -75,8 +98,12 @@ pub fn Pile.throw(edit self, aim: Aim) -> Int? {
   claim @tomatoes == old @tomatoes
   claim if result is none { identical(self, old self) } else { @still_steps == 0 }
   claim if result is some(id) {
-    (old @bodies)[id].whereabouts == :in_basket and @bodies[id].is_in_play()
+    (old @bodies)[id].whereabouts == :in_basket
+      and @bodies[id].is_in_play()
+      and @bodies[id].girth == aim.girth
   }
+
+  claim @basket_size() == old @basket_size() - if result is none { 0 } else { 1 }
 
   claim every id, body in @bodies { result == id or identical(body, (old @bodies)[id]) }
 
@@ -101,6 +128,8 @@ pub fn Pile.step(edit self) {
       identical(body, (old @bodies)[id]) and identical(@tomatoes[id], (old @tomatoes)[id])
     }
   }
+
+  claim @basket_size() == old @basket_size()
 
   // No tomato vanishes from over the pyramid's base, or while it's up in the air.
   claim every id, body in @bodies {
@@ -181,7 +210,7 @@ fn has_strayed(body: Body, stand: Stand) -> Bool {
 }
 
 pub fn Pile.settle(edit self) {
-  claim @is_settled()
+  claim @is_settled() and @basket_size() == old @basket_size()
 
   while not @is_settled() { @step() }
 }

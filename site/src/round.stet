@@ -15,8 +15,18 @@ pub type Round {
   // The pile as it was before the latest throw, or at the start if there hasn't been one.
   pub readonly before_throw: Pile,
 }
+  // Each tomato that has left the basket counts as one throw.
+  claim @throws.size + @pile.basket_size() == @level.basket.size
+  claim @before_throw.is_settled() and @pile.follows(@before_throw)
+
+  // The pile's rules hold for whatever is done to a round, and what it's judged against is fixed.
+  claim every method { @pile.follows(old @pile) }
+  claim every method { @level == old @level and @as_found == old @as_found }
 
 pub fn Round.new(level: Level) -> Round {
+  claim result.level == level and result.throws.is_empty()
+  claim identical(result.pile, level.set_out()) and result.pile.verdict() == result.as_found
+
   pile = level.set_out()
   as_found = pile.verdict() else panic("a display is set out at rest")
   Round { level, pile, throws: [], as_found, before_throw: pile }
@@ -42,6 +52,16 @@ pub fn Round.can_throw(self) -> Bool { @pile.is_settled() and not @is_over() }
 
 // Returns false if the throw is refused.
 pub fn Round.throw(edit self, aim: Aim) -> Bool {
+  claim result == old (@pile.is_settled() and not @is_over() and @in_basket(aim.girth) > 0)
+  claim if not result { identical(self, old self) }
+  claim if result {
+    identical(@pile, thrown(old @pile, aim)) and not @pile.is_settled()
+  }
+
+  claim if result {
+    @throws == old @throws + [aim] and identical(@before_throw, old @pile)
+  }
+
   if not @can_throw() or @in_basket(aim.girth) == 0 { return false }
   @before_throw = @pile
   _ = @pile.throw(aim)
@@ -56,7 +76,26 @@ pub fn Round.latest_throw(self) -> Pile? {
   pile
 }
 
-pub fn Round.step(edit self) { @pile.step() }
+// This is one step of the pile and nothing more, so all that `Pile.step` claims holds for it.
+pub fn Round.step(edit self) {
+  claim identical(@pile, stepped(old @pile))
+  claim @throws == old @throws and identical(@before_throw, old @before_throw)
+
+  @pile.step()
+}
+
+// A claim can't change a pile, so it uses these two.
+fn thrown(pile: Pile, aim: Aim) -> Pile {
+  var after = copy pile
+  _ = after.throw(aim)
+  after
+}
+
+fn stepped(pile: Pile) -> Pile {
+  var after = copy pile
+  after.step()
+  after
+}
 
 pub fn Round.stars(self) -> Stars? {
   claim (result is not none) == @is_over()
