@@ -16,6 +16,13 @@ pub data Blow { victim: Int, force: F64 }
 pub data Forecast { thrown: Int, path: List<Vector>, blows: List<Blow> }
 
 pub fn forecast(pile: Pile, aim: Aim) -> Forecast? {
+  spec is_in_basket = any body in pile.bodies {
+    body.whereabouts == :in_basket and body.girth == aim.girth
+  }
+
+  claim (result is not none) == (pile.is_settled() and is_in_basket)
+  claim if result is some(it) { it.thrown == pile.next_in_basket(aim.girth) }
+
   var trial = copy pile
   thrown = try trial.throw(aim)
   var path: List<Vector> = [trial.bodies[thrown].position]
@@ -42,6 +49,17 @@ fn follow_through(edit trial: Pile, thrown: Int) -> List<Blow> {
 }
 
 fn blows_by(thrown: Int, contacts: [Contact]) -> List<Blow> {
+  // Each of its contacts with another tomato is a blow to that one, and nothing else is.
+  claim every contact in contacts {
+    if contact.second is not none and contact.touches(thrown) {
+      any blow in result { is_blow_of(blow, contact, thrown) }
+    }
+  }
+
+  claim every blow in result {
+    any contact in contacts { is_blow_of(blow, contact, thrown) }
+  }
+
   contacts.filter_map(contact => {
     if contact.touches(thrown) and contact.second is some(second) {
       some(Blow {
@@ -54,7 +72,21 @@ fn blows_by(thrown: Int, contacts: [Contact]) -> List<Blow> {
   })
 }
 
-pub fn Forecast.hardest_blow(self) -> Blow? { @blows.max_by(blow => blow.force.ordered_bits()) }
+spec fn is_blow_of(blow: Blow, contact: Contact, thrown: Int) -> Bool {
+  is_given = contact.first == thrown and contact.second == blow.victim
+  is_taken = contact.first == blow.victim and contact.second == thrown
+  (is_given or is_taken) and identical(blow.force, contact.force)
+}
+
+pub fn Forecast.hardest_blow(self) -> Blow? {
+  claim (result is none) == @blows.is_empty()
+  claim if result is some(hardest) {
+    any blow in @blows { identical(blow, hardest) }
+      and every blow in @blows { not (blow.force > hardest.force) }
+  }
+
+  @blows.max_by(blow => blow.force)
+}
 
 // The most force that a tomato feels in any one of the blows. The thrown one feels them all.
 fn Forecast.force_on(self, id: Int) -> F64 {
@@ -78,6 +110,8 @@ pub fn Forecast.casualties(self, pile: Pile) -> List<Int> {
         (id == blow.victim or id == @thrown) and blow.force > F64(tomato.identity.firmness)
       })
   }
+
+  claim every id in result { 0 <= id < pile.tomatoes.size }
 
   // Each comes once: the hardest hit first, ties in the roll call's order, and the thrown one last.
   claim every later, b in result {

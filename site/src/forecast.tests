@@ -47,29 +47,38 @@ test "a knock against the wall isn't part of the first blow" {
 }
 
 // Plays a throw to the end of its first blow, which is 40 steps from when two tomatoes first meet.
-// Returns the most force that each tomato felt between the thrown one and another.
-fn play_first_blow(edit pile: Pile, thrown: Int) -> List<F64> {
-  var felt = List.filled(pile.tomatoes.size, 0.0), steps = 0
+// Returns each contact that there was between the thrown one and another.
+fn play_first_blow(edit pile: Pile, thrown: Int) -> List<Blow> {
+  var blows = List<Blow>(), steps = 0
   while steps < 40 and not pile.is_settled() and pile.bodies[thrown].is_in_play() {
     pile.step()
     for contact in pile.contacts {
       second = contact.second else continue
-      if contact.first != thrown and second != thrown { continue }
-      for id in [contact.first, second] { felt[id] = max(felt[id], contact.force) }
+      if contact.first == thrown { blows.push(Blow { victim: second, force: contact.force }) }
+      if second == thrown {
+        blows.push(Blow { victim: contact.first, force: contact.force })
+      }
     }
 
-    if felt[thrown] > 0.0 { steps += 1 }
+    if not blows.is_empty() { steps += 1 }
   }
 
-  felt
+  blows
 }
 
-// Makes the throw, and holds the forecast's warning to what really happened.
+// Makes the throw, and holds the forecast's blows and its warning to what really happened.
 fn expect_true_warning(before: Pile, aim: Aim) {
   var pile = copy before
   thrown = pile.throw(aim) else return
-  warned = (forecast(before, aim) else panic("the throw was allowed")).casualties(before)
-  felt = play_first_blow(edit pile, thrown)
+  expected = forecast(before, aim) else panic("the throw was allowed")
+  warned = expected.casualties(before)
+  blows = play_first_blow(edit pile, thrown)
+  expect expected.blows == blows
+
+  var felt = List.filled(pile.tomatoes.size, 0.0)
+  for blow in blows {
+    for id in [blow.victim, thrown] { felt[id] = max(felt[id], blow.force) }
+  }
 
   // Nobody that it touches is bruised without a warning, and no warning is a false alarm.
   for id, tomato in pile.tomatoes {
@@ -91,6 +100,15 @@ test "the warning is true of the hardest throw at every height of every display"
     for height in 0..=max_height(pile.stand) {
       expect_true_warning(pile, Aim { girth, height, strength: 100 })
     }
+  }
+}
+
+// A gentle throw is long in the air, and is still pressing on a tomato when the 40 ms are up.
+test "the forecast has every contact of a gentle first blow, and no later one" {
+  pile = levels[each(2, 11)].set_out()
+  (girth, strength) = each((Girth.small, 26), (Girth.large, 1))
+  for height in 0..=max_height(pile.stand) {
+    expect_true_warning(pile, Aim { girth, height, strength })
   }
 }
 

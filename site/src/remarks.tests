@@ -37,4 +37,6 @@ test outlook_for {
   4, :large, 13, 100  => "Hits Kiki with 225 N. That will bruise Kiki, Gino and Enzo."
   // Zita is touched too, with 62 N.
   1, :medium, 17, 100 => "Hits Cosmo with 256 N. That will bruise Cosmo and Gino."
+  // The hardest contact comes in the last 10 ms of the blow.
+  3, :small, 54, 26 => "Hits Milo with 11 N. That one's bruised already."
 }
