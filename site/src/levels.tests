@@ -28,6 +28,17 @@ test "no two tomatoes in a level share a name" {
   expect Set.of(names).size == names.size
 }
 
+test "no two levels share a title, since that's what their stars are saved under" {
+  expect Set.of(levels.map(level => level.title)).size == levels.size
+}
+
+test "each letter and each size has its own firmness" {
+  level = Level { ..levels[0], rows: [".", "v x", "f o s"], basket: [:large, :small, :medium] }
+  cast = level.set_out().tomatoes.map(it => it.identity)
+  expect cast.map(it => it.firmness) == [260, 180, 110, 70, 110, 220, 260, 240]
+  expect cast[..5].all(it => it.girth == :medium) and cast[5..].map(it => it.girth) == level.basket
+}
+
 test "each level's solution works, and still does if every throw is a step off" {
   level = levels[each(0..levels.size)]
   (higher, harder) = each((0, 0), (1, 0), (-1, 0), (0, 1), (0, -1))

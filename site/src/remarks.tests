@@ -38,5 +38,5 @@ test outlook_for {
   // Zita is touched too, with 62 N.
   1, :medium, 17, 100 => "Hits Cosmo with 256 N. That will bruise Cosmo and Gino."
   // The hardest contact comes in the last 10 ms of the blow.
-  3, :small, 54, 26 => "Hits Milo with 11 N. That one's bruised already."
+  3, :small, 54, 26   => "Hits Milo with 11 N. That one's bruised already."
 }

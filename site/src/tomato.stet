@@ -15,7 +15,7 @@ pub type Tomato { pub readonly identity: Identity, pub readonly hardest_knock: F
   claim @hardest_knock >= 0.0
 
 pub fn Tomato.new(take identity: Identity) -> Tomato {
-  claim result.identity == old identity
+  claim result.identity == old identity and result.hardest_knock == 0.0
 
   Tomato { identity, hardest_knock: 0.0 }
 }
@@ -30,6 +30,7 @@ pub fn Tomato.is_bruised(self) -> Bool {
 pub fn Tomato.feel(edit self, force: F64) {
   claim @identity == old @identity
   claim @is_bruised() == ((old self).is_bruised() or force > F64(@identity.firmness))
+  claim @hardest_knock == if force > old @hardest_knock { force } else { old @hardest_knock }
 
   if force > @hardest_knock { @hardest_knock = force }
 }
