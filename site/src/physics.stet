@@ -44,11 +44,12 @@ pub fn advance(edit bodies: [Body], stand: Stand) -> List<Contact> {
   }
 
   claim every id, body in old bodies { body.is_in_play() or identical(bodies[id], body) }
-  claim every contact in result { is_real(contact, old bodies) }
+  claim are_contacts_among(result, old bodies)
 
   var contacts = List<Contact>()
   for id, body in bodies {
     invariant every contact in contacts { is_real(contact, bodies) }
+    invariant every done in 0..id { has_contacts_of(contacts, bodies, done, bodies.size) }
 
     if not body.is_in_play() { continue }
     add_tomato_contacts(edit contacts, bodies, id)
@@ -69,15 +70,46 @@ pub fn advance(edit bodies: [Body], stand: Stand) -> List<Contact> {
   contacts
 }
 
-// A contact pushes, and only on tomatoes that are in play. If it's between two, they're touching.
+// No contact is made up, and none between two tomatoes is missed.
+pub spec fn are_contacts_among(contacts: [Contact], bodies: [Body]) -> Bool {
+  every contact in contacts { is_real(contact, bodies) }
+    and every id in 0..bodies.size { has_contacts_of(contacts, bodies, id, bodies.size) }
+}
+
+// A contact pushes, and only on tomatoes that are in play. Between two, it has their whole force.
 spec fn is_real(contact: Contact, bodies: [Body]) -> Bool {
   first = bodies.get(contact.first) else return false
-  is_pushing = contact.force > 0.0 and first.is_in_play()
-  id = contact.second else return is_pushing
+  id = contact.second else return first.is_in_play() and contact.force > 0.0
   second = bodies.get(id) else return false
-  gap = second.position - first.position
-  reach = first.girth.radius + second.girth.radius
-  is_pushing and second.is_in_play() and contact.first < id and gap.dot(gap) < reach * reach
+  contact.first < id and are_pressing(first, second) and contact.force == hertz_force(first, second)
+}
+
+// There's a contact for each later tomato, up to `end`, that this one presses on.
+spec fn has_contacts_of(contacts: [Contact], bodies: [Body], id: Int, end: Int) -> Bool {
+  every other in id + 1..end {
+    if are_pressing(bodies[id], bodies[other]) {
+      any it in contacts { it.first == id and it.second == other }
+    }
+  }
+}
+
+spec fn are_pressing(a: Body, b: Body) -> Bool {
+  (gap, reach) = (b.position - a.position, a.girth.radius + b.girth.radius)
+  a.is_in_play()
+    and b.is_in_play()
+    and 0.0 < gap.dot(gap) < reach * reach
+    and hertz_force(a, b) > 0.0
+}
+
+spec fn hertz_force(a: Body, b: Body) -> F64 {
+  gap = b.position - a.position
+  squash = a.girth.radius + b.girth.radius - gap.length()
+  closing_speed = (a.velocity - b.velocity).dot(gap / gap.length())
+  squash.sqrt() * (stiffness * squash + damping * closing_speed)
+}
+
+spec fn keeps(contacts: [Contact], earlier: [Contact]) -> Bool {
+  contacts.size >= earlier.size and every at, it in earlier { identical(contacts[at], it) }
 }
 
 fn Body.push(edit self, direction: Vector, force: F64) {
@@ -100,10 +132,12 @@ fn add_tomato_contacts(edit contacts: List<Contact>, bodies: [Body], id: Int) {
   proved require 0 <= id < bodies.size and bodies[id].is_in_play()
   proved require every contact in contacts { is_real(contact, bodies) }
   claim every contact in contacts { is_real(contact, bodies) }
+  claim keeps(contacts, old contacts) and has_contacts_of(contacts, bodies, id, bodies.size)
 
   body = bodies[id]
   for other_id in id + 1..bodies.size {
     invariant every contact in contacts { is_real(contact, bodies) }
+    invariant keeps(contacts, old contacts) and has_contacts_of(contacts, bodies, id, other_id)
 
     other = bodies[other_id]
     if other.is_in_play() and body.overlaps(other.position, other.girth.radius) {
@@ -115,13 +149,9 @@ fn add_tomato_contacts(edit contacts: List<Contact>, bodies: [Body], id: Int) {
 
 // The counter and the wall each push from their nearest point, as if that were a disc of no size.
 fn add_stand_contacts(edit contacts: List<Contact>, stand: Stand, body: Body, id: Int) {
-  claim contacts.size >= (old contacts).size
+  claim keeps(contacts, old contacts)
   claim every at, it in contacts {
-    if at < (old contacts).size {
-      identical(it, (old contacts)[at])
-    } else {
-      it.first == id and it.second is none and it.force > 0.0
-    }
+    at < (old contacts).size or (it.first == id and it.second is none and it.force > 0.0)
   }
 
   (x, y) = (body.position.x, body.position.y)

@@ -138,6 +138,7 @@ pub fn Pile.step(edit self) {
   }
 
   // A tomato bruises exactly when one contact of its own is more than its own firmness.
+  claim physics.are_contacts_among(@contacts, old @bodies)
   claim every id, tomato in @tomatoes {
     tomato.is_bruised()
       == ((old @tomatoes)[id].is_bruised() or any contact in @contacts {
