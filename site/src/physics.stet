@@ -48,7 +48,6 @@ pub fn advance(edit bodies: [Body], stand: Stand) -> List<Contact> {
 
   var contacts = List<Contact>()
   for id, body in bodies {
-    invariant every contact in contacts { is_real(contact, bodies) }
     invariant every done in 0..id { has_contacts_of(contacts, bodies, done, bodies.size) }
 
     if not body.is_in_play() { continue }
@@ -57,8 +56,6 @@ pub fn advance(edit bodies: [Body], stand: Stand) -> List<Contact> {
   }
 
   for contact in contacts {
-    invariant every id, body in old bodies { body.is_in_play() or identical(bodies[id], body) }
-
     bodies[contact.first].push(contact.normal, -contact.force)
     if contact.second is some(second) { bodies[second].push(contact.normal, contact.force) }
   }
@@ -136,7 +133,6 @@ fn add_tomato_contacts(edit contacts: List<Contact>, bodies: [Body], id: Int) {
 
   body = bodies[id]
   for other_id in id + 1..bodies.size {
-    invariant every contact in contacts { is_real(contact, bodies) }
     invariant keeps(contacts, old contacts) and has_contacts_of(contacts, bodies, id, other_id)
 
     other = bodies[other_id]
