@@ -54,31 +54,68 @@ Where the brief was silent:
 
 ## What's proved
 
+**Bruises**
+
 - In each step of time, a sound tomato becomes bruised exactly when one of its own contacts is more
-  than its own firmness. No step or throw makes a bruised one sound. Finding the contacts and their
-  forces is only tested.
-- No step or throw adds a tomato, removes one from the roll, or changes its name, size or firmness.
-  Only a throw brings one into play, and it comes from the basket.
-- There's no verdict and no throw until the pile has settled, and then nothing in play is moving
-  faster than the settling limit. That it does settle is only tested.
-- The verdict's count of sound fruit and its complete rows are exactly those of the tomatoes in
-  play, and a display with a bruised one in play is never called mended. Working out which place a
-  position belongs to, and which tomatoes have strayed out of play, is only tested.
-- Of the contacts found in the first blow, the forecast warns of exactly the sound tomatoes that
-  feel more than their own firmness, once each and in the order above. Finding those contacts, and
-  putting the warning into words and color, is only tested.
-- Stars come only at the end of a round. Two or more mean that it was mended, and three that it was
-  within par. Recording a result never lowers a level's best.
+  than its own firmness. Nothing that's done to a round makes a bruised one sound.
+- Any two tomatoes in play that press on each other have a contact, with the force that Hertz's law
+  gives, and no other two do. That no pair is counted twice is only tested. So are the contacts with
+  the stand and the wall, and how forces move the fruit.
+
+**Identity**
+
+- Nothing that's done to a round adds a tomato, removes one from the roll, or changes its name, size
+  or firmness. None goes back to the basket, or comes back once it's gone.
+- Only a throw brings a tomato into play. Until then, and once it's gone, it isn't moved or knocked.
+- A tomato leaves play exactly when it's off the tray, and has dropped into the crate or slowed down
+  on the counter. None vanishes from over the pyramid's base, or from high in the air. Just where
+  the counter and the crate lie, and how slow is slow enough, is only tested.
+
+**Judging**
+
+- There's a verdict exactly when nothing has moved faster than the settling limit, left play or been
+  thrown for a quarter of a second. That a pile does settle, and then stays put, is only tested.
+- The verdict's counts of sound and bruised fruit, and its complete rows, are exactly those of the
+  tomatoes in play. A display with a bruised one in play is never called mended.
+- A tomato fills the place whose center is within half a row and half a column of it, give or take
+  a thousandth of each, and no other. That a pyramid rests at those centers is only tested.
+
+**Rounds**
+
+- A round's throws and steps are the pile's own, so all of the above holds for the round that the
+  page plays. A throw is accepted exactly when the pile has settled, the round isn't over and that
+  size is in the basket. One that's refused changes nothing.
+- The count of throws is the number of tomatoes that have left the basket.
+- A round ends, and earns its stars, exactly as the rules above say.
+- Recording a result keeps the better of it and the level's best, and leaves other levels alone. The
+  level to resume at is the first that isn't mended, or the very first if they all are. That the page
+  records the stars that were earned, and reads them back, is only tested.
+
+**The forecast**
+
+- There's one exactly when the pile has settled and that size is in the basket.
+- Of the contacts found in the first blow, it gives the hardest, and warns of exactly the sound
+  tomatoes that feel more than their own firmness, once each and in the order above. Following the
+  throw to find those contacts, and putting the warning into words and color, is only tested.
+
+The proofs are about calls that return. Indexes, and the way that a level is written, are checked at
+run time. Nothing that the page shows is proved.
 
 ## What's only tested
 
 - The physics: pyramids stand, the tray carries their exact weight, and a blow keeps its momentum.
   Random throws settle, and no tomato jumps from one spot to another.
+- A verdict stands, and nothing stirs, if time runs on for ten more seconds. That's tried on every
+  display and its solution, on random throws, and on throws that balance one tomato on another. A
+  balance so fine that it creeps slower than the settling limit would still be judged too soon. None
+  was found in a sweep of every first throw, and of 280,000 throws in random rounds.
+- Each display is set out as it's written, with the right sizes and firmnesses.
 - Every display can be mended in par, even if each throw is a step off in height or in strength.
   All twelve are also played through in the browser.
-- The forecast and the replay agree with the real throw. A tomato that's hit and bruised in the
-  first blow was warned of, and one that's warned of is sound before the throw and bruised after it.
-  That's tried at full strength for every size, height and display, and on random rounds.
+- The forecast and the replay agree with the real throw. The forecast has every contact of the first
+  40 ms, and no later one. A tomato that's hit and bruised in the first blow was warned of, and one
+  that's warned of is sound before the throw and bruised after it. That's tried at full strength for
+  every size, height and display, on gentle throws, and on random rounds.
 - The page: the score, remarks, tags and roll call are read back, and so are sample pixels of the
   fruit, the lines and the aim. Other tests cover interrupted pulls, a second finger, held keys, two
   tabs, reloads and a phone's screen.
