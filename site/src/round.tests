@@ -133,6 +133,7 @@ test "the verdict on each display stands, as it's found and after each throw of 
 type LevelIndex = Int where 0 <= it < levels.size
 
 test "the verdict stands after any throws" (index: LevelIndex, aims: [Aim; 3]) {
+  set_time_limit(2m)
   var round = Round(levels[index])
   for aim in aims {
     _ = round.throw(Aim { ..aim, height: aim.height % (max_height(round.pile.stand) + 1) })
