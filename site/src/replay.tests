@@ -26,3 +26,20 @@ test "a replay stops as soon as the player goes on" {
   wait(100ms)
   expect tab.count(css(".caption")) == 0
 }
+
+test "a replay doesn't end at a pause, while a tomato is about to topple" {
+  tab = open_game()
+
+  // Ezra is left teetering on top, and then drops into the gap at the end of the middle row.
+  throw(tab, 18, 36)
+  expect is_brown(color_at(tab, 3, 0.3, 2.7))
+  tab.click("Slow replay")
+  wait(300ms)
+  var has_dropped = false
+  while tab.count(css(".caption")) == 1 {
+    has_dropped = is_brown(color_at(tab, 3, 0.3, 2.7))
+    wait(200ms)
+  }
+
+  expect has_dropped
+}
