@@ -6,6 +6,19 @@ import ./pile { Pile }
 // A contact that's harder than this is a blow, and not just weight.
 pub const least_blow = 12.0
 
+// Plays a replay's pile on for the time that's owed, and returns true if the replay is over.
+pub fn replay_frame(edit pile: Pile, edit seconds_owed: F64) -> Bool {
+  // A replay lasts until the grocer would judge it, since anything may happen before then.
+  claim result == (pile.verdict() is not none)
+
+  while seconds_owed > 0.0 and not is_nearly_still(pile) {
+    seconds_owed -= seconds_for_step(pile)
+    pile.step()
+  }
+
+  is_nearly_still(pile)
+}
+
 // How long the pile's next step should be on the screen for.
 pub fn seconds_for_step(pile: Pile) -> F64 { 1.0 / F64(steps_per_second) / pace(pile) }
 

@@ -26,13 +26,9 @@ task play {
     before = copy (@pile else return)
     var after = copy before
     seconds_owed += seconds * speed
-    while seconds_owed > 0.0 and not playback.is_nearly_still(after) {
-      seconds_owed -= playback.seconds_for_step(after)
-      after.step()
-    }
-
+    is_over = playback.replay_frame(edit after, edit seconds_owed)
     effects.show_changes(before, after)
-    @pile = if playback.is_nearly_still(after) { none } else { after }
+    @pile = if is_over { none } else { after }
   }
 }
 
