@@ -11,12 +11,12 @@ pub fn replay_frame(edit pile: Pile, edit seconds_owed: F64) -> Bool {
   // A replay lasts until the grocer would judge it, since anything may happen before then.
   claim result == (pile.verdict() is not none)
 
-  while seconds_owed > 0.0 and not is_nearly_still(pile) {
+  while seconds_owed > 0.0 and not pile.is_settled() {
     seconds_owed -= seconds_for_step(pile)
     pile.step()
   }
 
-  is_nearly_still(pile)
+  pile.is_settled()
 }
 
 // How long the pile's next step should be on the screen for.
@@ -46,7 +46,7 @@ pub fn hardest_blow(pile: Pile) -> F64 {
   hardest
 }
 
-// From here on, there's nothing more to see.
-pub fn is_nearly_still(pile: Pile) -> Bool {
+// Nothing can be seen to move, though a tomato may yet topple.
+fn is_nearly_still(pile: Pile) -> Bool {
   pile.bodies.all(body => not body.is_in_play() or body.velocity.length() < 0.1)
 }
