@@ -37,6 +37,14 @@ test "the roll call follows each tomato through a throw" {
   expect helpers.throws_shown(tab) == "1 (par 1)"
 }
 
+test "a player with only a keyboard can find out what each tomato carries" {
+  tab = open_game()
+  tab.press_in("Roll call", "enter")
+  heading = tab.texts(css("thead th")).find("Carrying (N)") else panic("there's no such column")
+  expect column(tab, heading + 1)
+    == ["1.0", "1.0", "1.0", "0.5", "0.5", "0.0", "0.0", "0.0", "0.0", "0.0"]
+}
+
 fn column(tab: BrowserTab, number: Int) -> List<Text> {
   tab.texts(css("tbody tr[aria-rowindex] > :nth-child({number})"))
 }
