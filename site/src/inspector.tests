@@ -1,5 +1,6 @@
 import test_tabs { BrowserTab, css }
 import ./helpers { open_game, throw }
+import ./levels { levels }
 
 with test_tabs
 
@@ -43,6 +44,29 @@ test "a player with only a keyboard can find out what each tomato carries" {
   heading = tab.texts(css("thead th")).find("Carrying (N)") else panic("there's no such column")
   expect column(tab, heading + 1)
     == ["1.0", "1.0", "1.0", "0.5", "0.5", "0.0", "0.0", "0.0", "0.0", "0.0"]
+}
+
+// A tag takes a pointer, so the roll call is the keyboard's only way to the same facts.
+test "every figure on a tomato's tag is in its line of the roll call" {
+  index = each(0, 2, 8, 11)
+  (tab, pile) = (open_game(), levels[index].set_out())
+  tab.resize(1280, 2400)
+  tab.click("Display {index + 1}: {levels[index].title}")
+  tab.press_in("Roll call", "enter")
+  lines = List.filled_by(pile.tomatoes.size, id => {
+    tab.texts(css("tbody tr[aria-rowindex=\"{id + 2}\"] > *"))
+  })
+
+  tab.press("escape")
+  for id in pile.in_play() {
+    center = pile.bodies[id].position
+    helpers.point_at(tab, pile.stand.rows, center.x, center.y)
+    tag = tab.texts(css(".tag > *"))
+    expect tag[0] == lines[id][0]
+    for word in tag.join(" ").words() {
+      if word.to_float() is not none { expect lines[id].has(word) }
+    }
+  }
 }
 
 fn column(tab: BrowserTab, number: Int) -> List<Text> {
