@@ -85,7 +85,7 @@ canvas.held { cursor: grabbing }
 .help { width: 36rem }
 .help li { margin-block: 0.4rem }
 .help h2 { outline: none }
-.roll-call { width: 50rem; max-width: calc(100vw - 1rem) }
+.roll-call { width: 58rem; max-width: calc(100vw - 1rem) }
 
 /* The grocer's speech bubble, whose tail points up at him. */
 .remark {

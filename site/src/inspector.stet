@@ -42,6 +42,7 @@ data Entry {
   firmness: Int,
   hardest_knock: Int,
   condition: Text,
+  load: F64,
 }
 
 Entry is fields.Fields
@@ -61,6 +62,7 @@ fn entry_for(pile: Pile, id: Int) -> Entry {
     } else {
       "Sound"
     },
+    load: pile.load_on(id),
   }
 }
 
@@ -93,13 +95,22 @@ view RollCall(pile: Pile, on.close) {
     data_table.column("firmness", "Firmness (N)", numeric: true),
     data_table.column("hardest_knock", "Hardest knock (N)", width: 170, numeric: true),
     data_table.column("condition", "Condition", width: 150),
+    data_table.column("load", "Carrying (N)", numeric: true),
   ]
   live table = data_table.table(@entries, entry => entry.name, @columns, is_paged: false)
 
   <dialog.Dialog class="roll-call" aria-label="Roll call" on.close={on.close()}>
     <h2>"Roll call"</h2>
     <p class="muted">"Rows count from the bottom, and places from the left."</p>
-    <data_table.Table table={@table} label="Tomatoes" style.max-height="60dvh"/>
+    <data_table.Table table={@table} label="Tomatoes" style.max-height="60dvh">
+      view cell(entry, field) {
+        if field == "load" {
+          "{entry.load.to_fixed(1)}"
+        } else {
+          "{@table.cell_text(entry, field)}"
+        }
+      }
+    </data_table.Table>
     <footer><button on.click={on.close()}>"Close"</button></footer>
   </dialog.Dialog>
 }
