@@ -67,6 +67,14 @@ test "starting again in the middle of a throw sets out a fresh display, and keep
   expect tab.is_visible("Medium, 2 left") and tab.value("Height") == "32"
 }
 
+test "starting again after throwing the last of a size goes back to that size" {
+  tab = open_game()
+  tab.click("Small, 1 left")
+  throw(tab, 32, 40)
+  tab.click("Start again")
+  expect tab.attribute("Small, 1 left", "aria-pressed") == "true"
+}
+
 test "the forecast names the first tomato to be hit, and warns of a bruise" {
   tab = open_game()
   set_aim(tab, 32, 60)
