@@ -1,6 +1,7 @@
 import test_tabs { BrowserTab, css, wait }
 import ./helpers {
-  color_at, is_brown, is_ripe, is_white, open_game, remark, score, set_aim, throw, wait_for_verdict,
+  aim_shown, color_at, is_brown, is_ripe, is_white, open_game, remark, score, set_aim, throw,
+  wait_for_verdict,
 }
 
 with test_tabs
@@ -73,6 +74,42 @@ test "starting again after throwing the last of a size goes back to that size" {
   throw(tab, 32, 40)
   tab.click("Start again")
   expect tab.attribute("Small, 1 left", "aria-pressed") == "true"
+}
+
+// The size that's picked, the height and the strength.
+fn throw_lined_up(tab: BrowserTab) -> List<Text> {
+  sizes = tab.texts(css(`.basket [aria-pressed="true"] b`)).map(it => Text(it.cut(' ').0))
+  sizes + aim_shown(tab)
+}
+
+test "starting again lines up the latest throw, whichever sizes have run out" {
+  set_time_limit(2m)
+  tab = open_game()
+  tab.click(each("Display 1: Top of the Heap", "Display 5: Along the Counter"))
+  size_key = each("1", "2", "3")
+  for count in 1..=3 {
+    tab.press(size_key)
+    var latest = List<Text>()
+    for number in 1..=count {
+      wait_for_verdict(tab)
+      set_aim(tab, 53, 90 + number)
+      latest = throw_lined_up(tab)
+      tab.click("Throw")
+    }
+
+    tab.click("Start again")
+    expect latest.size == 3 and throw_lined_up(tab) == latest
+  }
+}
+
+test "a size that's picked after a throw is kept on starting again" {
+  tab = open_game()
+  tab.click("Small, 1 left")
+  throw(tab, 53, 90)
+  size = each("Medium", "Large")
+  tab.click(css(".basket button", showing: size))
+  tab.click("Start again")
+  expect throw_lined_up(tab) == [size, "53", "90"]
 }
 
 test "the forecast names the first tomato to be hit, and warns of a bruise" {
