@@ -20,7 +20,10 @@ pub var level_index = @progress.place_to_resume(levels)
 pub var round = Round(levels[@level_index])
 
 // The aim outlasts a throw and a fresh start, so that a player can correct it a little at a time.
-pub var aim = Aim { girth: :medium, height: 18, strength: 40 }
+pub var chosen_aim = Aim { girth: :medium, height: 18, strength: 40 }
+
+// While the chosen size has run out, another stands in for it.
+pub live aim = Aim { ..@chosen_aim, girth: @round.size_at_hand(@chosen_aim.girth) }
 
 pub live ready_aim: Aim? = if @round.can_throw() { @aim } else { none }
 
@@ -33,7 +36,7 @@ pub live outlook: Forecast? = if @ready_aim is some(aim) {
 pub fn open_level(index: Int) {
   @level_index = index
   @round = Round(levels[index])
-  set_aim(@aim)
+  set_aim(@chosen_aim)
   effects.clear()
 }
 
@@ -47,31 +50,29 @@ pub fn take_hint() {
 }
 
 pub fn pick(girth: Girth) {
-  if @round.in_basket(girth) > 0 { @aim.girth = girth }
+  if @round.in_basket(girth) > 0 { @chosen_aim.girth = girth }
 }
 
-pub fn set_height(height: Int) { @aim.height = height.clamp(0, max_height(@round.pile.stand)) }
-pub fn set_strength(strength: Int) { @aim.strength = strength.clamp(1, 100) }
+pub fn set_height(height: Int) {
+  @chosen_aim.height = height.clamp(0, max_height(@round.pile.stand))
+}
 
-pub fn hold_at(point: Vector) { @aim = @aim.held_at(@round.pile.stand, point) }
+pub fn set_strength(strength: Int) { @chosen_aim.strength = strength.clamp(1, 100) }
+
+pub fn hold_at(point: Vector) { @chosen_aim = @chosen_aim.held_at(@round.pile.stand, point) }
 
 pub fn set_aim(wanted: Aim) {
-  pick(wanted.girth)
-  pick_what_is_left()
+  @chosen_aim = wanted
   set_height(wanted.height)
-  set_strength(wanted.strength)
 }
 
 pub fn throw() {
-  if not @round.throw(@aim) { return }
+  thrown = copy @aim
+  if not @round.throw(thrown) { return }
   sound.twang()
-  pick_what_is_left()
-}
 
-fn pick_what_is_left() {
-  if @round.in_basket(@aim.girth) == 0 {
-    for girth in Girth.all { pick(girth) }
-  }
+  // Throwing a size that stood in makes it the player's choice.
+  @chosen_aim = thrown
 }
 
 task play_out {

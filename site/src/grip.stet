@@ -39,7 +39,7 @@ pub fn press(event: PointerEvent) {
     pointer_id: event.id,
     pressed_at: Vector { x: event.x, y: event.y },
     offset,
-    aim_before: game.aim,
+    aim_before: game.chosen_aim,
   }
 
   game.hold_at(point + offset)

@@ -39,6 +39,17 @@ pub fn Round.in_basket(self, girth: Girth) -> Int {
   @pile.bodies.count(body => body.whereabouts == :in_basket and body.girth == girth)
 }
 
+// The size that's wanted if there's one left, or else the largest that is.
+pub fn Round.size_at_hand(self, wanted: Girth) -> Girth {
+  claim if @in_basket(wanted) > 0 { result == wanted }
+  claim every girth: Girth {
+    if @in_basket(girth) > 0 { @in_basket(result) > 0 }
+  }
+
+  if @in_basket(wanted) > 0 { return wanted }
+  Girth.all.last_where(girth => @in_basket(girth) > 0) else wanted
+}
+
 // A round ends when the settled display is perfect, or there's nothing left to throw.
 pub fn Round.is_over(self) -> Bool {
   spec is_basket_empty = every body in @pile.bodies { body.whereabouts != :in_basket }
