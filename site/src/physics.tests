@@ -89,3 +89,44 @@ test "two tomatoes that press together have one contact, which has their whole f
     }
   }
 }
+
+// The push on a body from something whose nearest point or center is at x and y.
+fn push_from(body: Body, x: F64, y: F64, radius: F64) -> Vector {
+  (dx, dy) = (body.position.x - x, body.position.y - y)
+  distance = dx.hypot(dy)
+  squash = body.girth.radius + radius - distance
+  if squash <= 0.0 { return Vector {} }
+  closing = -(body.velocity.x * dx + body.velocity.y * dy) / distance
+  force = max(200.0 * squash.pow(1.5) + 5.3 * closing * squash.sqrt(), 0.0)
+  Vector { x: dx, y: dy } * (force / distance)
+}
+
+// A stand for three rows, written out: the wall, four ridges, and the counter's top, corner or end.
+fn pushes_on(body: Body) -> List<Vector> {
+  (x, y) = (body.position.x, body.position.y)
+  var pushes: List<Vector> = [push_from(body, 8.43, y, 0.0)]
+  for ridge in [-3.03, -1.01, 1.01, 3.03] { pushes.push(push_from(body, ridge, -0.65, 1.0)) }
+  (near_x, near_y) = if x < 4.03 { (x, 0.0) } else if y > 0.0 { (4.03, 0.0) } else { (4.03, y) }
+  pushes.push(push_from(body, near_x, near_y, 0.0))
+  pushes.filter(push => push.length() > 0.0)
+}
+
+test "the stand and the wall press on a tomato once wherever it touches them, and nowhere else" {
+  girth = each(Girth.small, Girth.medium, Girth.large)
+  velocity = each(Vector {}, Vector { x: 30.0, y: -20.0 }, Vector { x: -30.0, y: 5.0 })
+  for across in -80..84 {
+    for up in -40..30 {
+      (x, y) = (F64(across) / 10.0 + 0.017, F64(up) / 10.0 + 0.013)
+      is_inside_counter = x < 4.03 and y < 0.0
+      if is_inside_counter { continue }
+      body = Body { ..body_at(x, y, girth: girth), velocity }
+      var bodies = [body]
+      contacts = advance(edit bodies, Stand { rows: 3 })
+      expected = pushes_on(body)
+      expect contacts.size == expected.size
+      for push in expected {
+        expect contacts.any(it => (it.normal * it.force + push).length() < 0.00001)
+      }
+    }
+  }
+}

@@ -13,3 +13,9 @@ test "a tomato beside or above the pyramid fills no place" {
   expect stand.place_at(Vector { x: 0.0, y: 5.5 }) is none
   expect stand.place_at(Vector { x: 0.0, y: 4.5 }) == Place { row: 2, column: 0 }
 }
+
+test "the tray ends at its outermost ridges" {
+  (stand, side) = (Stand { rows: 3 }, each(-1.0, 1.0))
+  expect stand.is_over_tray(Vector { x: 3.02 * side, y: 1.0 })
+  expect not stand.is_over_tray(Vector { x: 3.04 * side, y: 1.0 })
+}
