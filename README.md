@@ -12,15 +12,32 @@ one has only been tried in Chromium.
     stet prove
     stet release        # writes the site to site/dist
 
+## Questions for the owner
+
+The brief doesn't settle these.
+
+1. **Should a display with more bruised fruit than before earn a star?** It can, since only sound
+   fruit and complete rows are counted. On display 3, throw Large at height 32 and strength 50, then
+   Small 37/18, Medium 32/100 and Medium 44/26, and the card says "Better than it was". The
+   alternative is to give that star only if no more are bruised than at the start.
+2. **Should the forecast warn of the wall?** It stays blue when the wall will bruise the thrown
+   tomato, as it does in 3,534 of the 255,900 first throws. In 13 of them it bounces back into the
+   display and stays, such as Large 80/88 on display 9. The alternative is to follow the thrown
+   tomato to the end, which gives more of the puzzle away.
+3. **Should display 5's par be one?** It's two, but Medium 5/82 mends it in one. That isn't the roll
+   that the grocer advises. No other display with a par of two or more can be mended in one.
+4. **Should a round outlast a reload?** Only the best stars are kept. A reload, R, Retry with hint
+   or another display ends a round without asking.
+
 ## How to play
 
 Pick a size, pull the tomato back against the band, and let go. The sliders do the same, and so do
 the keys: the arrows aim, 1 to 3 pick a size, T throws and R starts again.
 
 White lines show where weight is carried, and yellow ones show a blow. Dark tomatoes are soft, and
-pale ones are firm. Point at one to see what it can take, or open the roll call to see them all. The
-dotted line turns red if the first blow will bruise a tomato. It forecasts only that blow, so a soft
-tomato further along can still be bruised.
+pale ones are firm. Point at one to see what it can take and what it carries, or open the roll call
+to see them all. The dotted line turns red if the first blow will bruise a tomato. It forecasts only
+that blow, so a soft tomato further along can still be bruised, and so can yours, against the wall.
 Hint lines up a throw that works, and Slow replay shows the last one again.
 
 ## The rules
@@ -48,6 +65,8 @@ Where the brief was silent:
   that the first blow hits harder than its own firmness, the thrown one included. They go from the
   hardest hit to the lightest, before rounding, with ties in the roll call's order and the thrown
   one last. If anyone is warned of, the sentence, the dotted line and the ring are red.
+- The aim outlasts a throw and a fresh start. While the size that you picked has run out, the
+  largest that's left stands in for it, and throwing that one makes it your pick.
 - Every display is open from the start, hints cost nothing, and the browser keeps your best stars.
 - The physics is tuned for play. The fruit is slippery, and the grass mat behind it drags hard,
   which is what lets one row slide while those above it stay put.
@@ -69,12 +88,13 @@ Where the brief was silent:
 - Only a throw brings a tomato into play. Until then, and once it's gone, it isn't moved or knocked.
 - A tomato leaves play exactly when it's off the tray, and has dropped into the crate or slowed down
   on the counter. None vanishes from over the pyramid's base, or from high in the air. Just where
-  the counter and the crate lie, and how slow is slow enough, is only tested.
+  the tray, the counter and the crate lie, and how slow is slow enough, is only tested.
 
 **Judging**
 
 - There's a verdict exactly when nothing has moved faster than the settling limit, left play or been
-  thrown for a quarter of a second. That a pile does settle, and then stays put, is only tested.
+  thrown for a quarter of a second. That a pile does settle, and then stays put, is only tested. So
+  is the settling of a display as it's set out, before the round begins.
 - The verdict's counts of sound and bruised fruit, and its complete rows, are exactly those of the
   tomatoes in play. A display with a bruised one in play is never called mended.
 - A tomato fills the place whose center is within half a row and half a column of it, give or take
@@ -84,7 +104,12 @@ Where the brief was silent:
 
 - A round's throws and steps are the pile's own, so all of the above holds for the round that the
   page plays. A throw is accepted exactly when the pile has settled, the round isn't over and that
-  size is in the basket. One that's refused changes nothing.
+  size is in the basket. One that's refused changes nothing. The page can still replace a whole
+  round, as Start again does, and when it does that is only tested.
+- The size at hand is the one that was picked if there's one left, and otherwise one that is left,
+  if any is. That the page remembers the pick is only tested.
+- A slow replay is over exactly when its pile has settled. That it shows the same throw is only
+  tested.
 - The count of throws is the number of tomatoes that have left the basket.
 - A round ends, and earns its stars, exactly as the rules above say.
 - Recording a result keeps the better of it and the level's best, and leaves other levels alone. The
@@ -104,7 +129,8 @@ run time. Nothing that the page shows is proved.
 ## What's only tested
 
 - The physics: pyramids stand, the tray carries their exact weight, and a blow keeps its momentum.
-  Random throws settle, and no tomato jumps from one spot to another.
+  Random throws settle, and no tomato jumps from one spot to another. The contacts with the stand
+  and the wall match a plain model, all over a stand for three rows.
 - A verdict stands, and nothing stirs, if time runs on for ten more seconds. That's tried on every
   display and its solution, on random throws, and on throws that balance one tomato on another. A
   balance so fine that it creeps slower than the settling limit would still be judged too soon. None
@@ -112,10 +138,12 @@ run time. Nothing that the page shows is proved.
 - Each display is set out as it's written, with the right sizes and firmnesses.
 - Every display can be mended in par, even if each throw is a step off in height or in strength.
   All twelve are also played through in the browser.
-- The forecast and the replay agree with the real throw. The forecast has every contact of the first
-  40 ms, and no later one. A tomato that's hit and bruised in the first blow was warned of, and one
-  that's warned of is sound before the throw and bruised after it. That's tried at full strength for
-  every size, height and display, on gentle throws, and on random rounds.
+- The forecast agrees with the real throw. It has every contact of the first 40 ms, and no later
+  one. A tomato that's hit and bruised in the first blow was warned of, and one that's warned of is
+  sound before the throw and bruised after it. That's tried at full strength for every size, height
+  and display, on gentle throws, and on random rounds.
+- A replay ends just as its throw did, on random throws and at random frame rates.
+- Every figure on a tomato's tag is in the roll call too, where a keyboard can reach it.
 - The page: the score, remarks, tags and roll call are read back, and so are sample pixels of the
   fruit, the lines and the aim. Other tests cover interrupted pulls, a second finger, held keys, two
   tabs, reloads and a phone's screen.
