@@ -1,5 +1,6 @@
 import test_tabs { BrowserTab, css, wait }
 import ./helpers { aim_shown, open_game, score, throw, wait_for_verdict }
+import ./tomato { Girth }
 
 with test_tabs
 
@@ -73,6 +74,29 @@ test "a display that's better but not mended earns one star, and is where play r
   tab.reload()
   expect stars_in(tab, ".levels") == 6
   expect tab.texts(css(".chalkboard h2")) == ["3. Mind the Gap"]
+}
+
+// Each throw is a size, a height and a strength.
+fn throw_each(tab: BrowserTab, throws: [(Girth, Int, Int)]) {
+  for (girth, height, strength) in throws {
+    tab.click(css(".basket button", showing: girth.label))
+    throw(tab, height, strength)
+  }
+}
+
+// On display 3, these complete one more row, and leave one more tomato bruised.
+const bruising_round: List<(Girth, Int, Int)> = [
+  (:large, 32, 50), (:small, 37, 18), (:medium, 32, 100), (:medium, 44, 26),
+]
+
+test "one more row earns no star if more fruit is bruised" {
+  tab = open_game()
+  tab.click("Display 3: Mind the Gap")
+  expect score(tab) == ["8 of 10", "2 of 4", "1 on show", "0 (par 2)"]
+  throw_each(tab, bruising_round)
+  expect score(tab) == ["8 of 10", "3 of 4", "2 on show", "4 (par 2)"]
+  expect tab.texts(css(".result h2")) == ["What a mess"]
+  expect stars_in(tab, ".result") == 0 and stars_in(tab, ".levels") == 0
 }
 
 test "a hint after a throw of one's own says that it starts again, and does" {
