@@ -224,10 +224,7 @@ pub fn Pile.verdict(self) -> Verdict? {
     verdict.sound == range_list(0, @bodies.size).count(id => @is_sound_on_show(id))
   }
 
-  claim if result is some(verdict) {
-    verdict.bruised == range_list(0, @bodies.size).count(id => @is_bruised_on_show(id))
-  }
-
+  claim if result is some(verdict) { verdict.bruised == @bruised_on_show() }
   claim if result is some(verdict) { verdict.complete_rows.size == @stand.rows }
   claim if result is some(verdict) {
     every row in 0..@stand.rows {
@@ -250,8 +247,7 @@ pub fn Pile.verdict(self) -> Verdict? {
 fn Pile.exhibits(self) -> List<Exhibit> {
   claim result.count(it => not it.is_bruised)
     == range_list(0, @bodies.size).count(id => @is_sound_on_show(id))
-  claim result.count(it => it.is_bruised)
-    == range_list(0, @bodies.size).count(id => @is_bruised_on_show(id))
+  claim result.count(it => it.is_bruised) == @bruised_on_show()
   claim result.any(it => it.is_bruised)
     == any id, body in @bodies { body.is_in_play() and @tomatoes[id].is_bruised() }
   claim every place: Place {
@@ -275,6 +271,10 @@ spec fn Pile.is_sound_on_show(self, id: Int) -> Bool {
 
 spec fn Pile.is_bruised_on_show(self, id: Int) -> Bool {
   @bodies[id].whereabouts == :in_play and @tomatoes[id].is_bruised()
+}
+
+pub spec fn Pile.bruised_on_show(self) -> Int {
+  range_list(0, @bodies.size).count(id => @is_bruised_on_show(id))
 }
 
 pub fn Pile.place_of(self, id: Int) -> Place? {

@@ -18,6 +18,7 @@ pub type Round {
   // Each tomato that has left the basket counts as one throw.
   claim @throws.size + @pile.basket_size() == @level.basket.size
   claim @before_throw.is_settled() and @pile.follows(@before_throw)
+  claim @as_found.bruised >= 0
 
   // The pile's rules hold for whatever is done to a round, and what it's judged against is fixed.
   claim every method { @pile.follows(old @pile) }
@@ -119,11 +120,12 @@ pub fn Round.stars(self) -> Stars? {
     result == if @throws.size <= @level.solution.size { 3 } else { 2 }
   }
 
-  // Otherwise there's one if sound fruit and complete rows add up to more than they did.
+  // Otherwise there's one if sound fruit and complete rows add up to more than they did, and no
+  // more tomatoes are bruised.
   claim if result is some(stars) and @pile.verdict() is some(verdict) and not verdict.is_perfect() {
     more_fruit = verdict.sound - @as_found.sound
     more_rows = verdict.complete_row_count() - @as_found.complete_row_count()
-    stars == if more_fruit + more_rows > 0 { 1 } else { 0 }
+    stars == if more_fruit + more_rows > 0 and verdict.bruised <= @as_found.bruised { 1 } else { 0 }
   }
 
   // No customer finds a bruised tomato in a display that earned two stars.
@@ -132,6 +134,9 @@ pub fn Round.stars(self) -> Stars? {
       body.whereabouts != :in_play or not @pile.tomatoes[id].is_bruised()
     }
   }
+
+  // Nobody earns a star by leaving the grocer more bruised fruit on show than he set out.
+  claim if result is some(stars) and stars >= 1 { @pile.bruised_on_show() <= @as_found.bruised }
 
   if not @is_over() { return none }
   verdict = try @pile.verdict()
