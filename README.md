@@ -16,17 +16,13 @@ one has only been tried in Chromium.
 
 The brief doesn't settle these.
 
-1. **Should a display with more bruised fruit than before earn a star?** It can, since only sound
-   fruit and complete rows are counted. On display 3, throw Large at height 32 and strength 50, then
-   Small 37/18, Medium 32/100 and Medium 44/26, and the card says "Better than it was". The
-   alternative is to give that star only if no more are bruised than at the start.
-2. **Should the forecast warn of the wall?** It stays blue when the wall will bruise the thrown
+1. **Should the forecast warn of the wall?** It stays blue when the wall will bruise the thrown
    tomato, as it does in 3,534 of the 255,900 first throws. In 13 of them it bounces back into the
    display and stays, such as Large 80/88 on display 9. The alternative is to follow the thrown
    tomato to the end, which gives more of the puzzle away.
-3. **Should display 5's par be one?** It's two, but Medium 5/82 mends it in one. That isn't the roll
+2. **Should display 5's par be one?** It's two, but Medium 5/82 mends it in one. That isn't the roll
    that the grocer advises. No other display with a par of two or more can be mended in one.
-4. **Should a round outlast a reload?** Only the best stars are kept. A reload, R, Retry with hint
+3. **Should a round outlast a reload?** Only the best stars are kept. A reload, R, Retry with hint
    or another display ends a round without asking.
 
 ## How to play
@@ -54,7 +50,11 @@ Where the brief was silent:
   row is complete and nothing bruised is left in it.
 - A round ends when the display is mended or the basket is empty. Mending it earns two stars, or
   three within par. Otherwise there's one star if sound fruit and complete rows add up to more than
-  they did at the start. Par is the length of a known solution, which may not be the shortest.
+  they did at the start, and no more bruised tomatoes are on show than at the start.
+- Only the counts at the start and at the end matter for that star. It makes no difference which
+  tomatoes are bruised, how many were along the way, or how many have left the tray. Fewer bruised
+  ones earn nothing by that alone.
+- Par is the length of a known solution, which may not be the shortest.
 - The pile has settled when everything has been all but still for a quarter of a second. That means
   slower than a millionth of a medium tomato's radius a second, since one that's balanced on another
   can creep for a long time before it topples.
@@ -111,7 +111,8 @@ Where the brief was silent:
 - A slow replay is over exactly when its pile has settled. That it shows the same throw is only
   tested.
 - The count of throws is the number of tomatoes that have left the basket.
-- A round ends, and earns its stars, exactly as the rules above say.
+- A round ends, and earns its stars, exactly as the rules above say. One that ends with more bruised
+  tomatoes on show than it began with earns none.
 - Recording a result keeps the better of it and the level's best, and leaves other levels alone. The
   level to resume at is the first that isn't mended, or the very first if they all are. That the page
   records the stars that were earned, and reads them back, is only tested.

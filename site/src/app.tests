@@ -168,6 +168,7 @@ test "a new player is shown what to do, until their first throw" {
   expect tab.count(css(".prompt")) == 1
   tab.click("How to play")
   expect tab.has_text(css("dialog"), "it never recovers")
+  expect tab.has_text(css("dialog"), "no more bruised tomatoes are on show than you found")
   tab.click("Got it")
   throw(tab, 17, 40)
   expect tab.count(css(".prompt")) == 0

@@ -34,7 +34,7 @@ view Help(on.close) {
       </li>
       <li>
         <b>"Wait for the verdict. "</b>
-        "Once it all settles, he counts the sound fruit, and the rows that have a sound tomato in every place. Complete every row for two stars, and do it in par for three. If the basket runs out first, a better display than you found earns one."
+        "Once it all settles, he counts the sound fruit, and the rows that have a sound tomato in every place. Complete every row for two stars, and do it in par for three. If the basket runs out first, you earn one if sound fruit and complete rows add up to more than they did at the start, and no more bruised tomatoes are on show than you found."
       </li>
     </ul>
     <details><summary>"Keys"</summary><shortcuts.Sheet commands={keys.commands}/></details>

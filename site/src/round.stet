@@ -144,7 +144,7 @@ pub fn Round.stars(self) -> Stars? {
     return if @throws.size <= @level.par() { 3 } else { 2 }
   }
 
-  if marks(verdict) > marks(@as_found) { 1 } else { 0 }
+  if marks(verdict) > marks(@as_found) and verdict.bruised <= @as_found.bruised { 1 } else { 0 }
 }
 
 fn marks(verdict: Verdict) -> Int { verdict.sound + verdict.complete_row_count() }

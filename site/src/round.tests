@@ -47,6 +47,55 @@ test "one more complete row earns a star, and so does one more sound tomato" {
   expect outcome(["o", "x x", "o o o"], aim_of(:large, 18, 60)) == (5, 2, 1)
 }
 
+// The sound fruit, complete rows and bruised fruit on show.
+fn counts(round: Round) -> (Int, Int, Int) {
+  verdict = round.pile.verdict() else panic("it has settled")
+  (verdict.sound, verdict.complete_row_count(), verdict.bruised)
+}
+
+fn bruised_ids(round: Round) -> List<Int> {
+  round.pile.in_play().filter(id => round.pile.tomatoes[id].is_bruised())
+}
+
+test "as many bruised as at the start still earns the star, even if they aren't the same ones" {
+  aims = [
+    aim_of(:small, 39, 100), aim_of(:medium, 46, 20), aim_of(:small, 46, 100),
+    aim_of(:large, 70, 26),
+  ]
+  (start, end) = (Round(levels[6]), play(levels[6], aims))
+  expect counts(start) == (8, 2, 2) and counts(end) == (8, 3, 2)
+  expect bruised_ids(end) != bruised_ids(start)
+  expect end.stars() == 1
+}
+
+test "bruised fruit that's knocked out before the end doesn't cost the star" {
+  aims = [
+    aim_of(:large, 62, 26), aim_of(:medium, 61, 20), aim_of(:small, 51, 100),
+    aim_of(:medium, 57, 100),
+  ]
+  expect counts(Round(levels[2])) == (8, 2, 1)
+  expect counts(play(levels[2], aims[..3])) == (8, 2, 2)
+  end = play(levels[2], aims)
+  expect counts(end) == (9, 3, 1) and end.stars() == 1
+}
+
+test "fewer bruised tomatoes earn nothing by that alone" {
+  aims = [
+    aim_of(:large, 23, 13), aim_of(:medium, 45, 16), aim_of(:small, 41, 45),
+    aim_of(:small, 57, 100),
+  ]
+  (start, end) = (Round(levels[6]), play(levels[6], aims))
+  expect counts(start) == (8, 2, 2) and counts(end) == (8, 2, 1)
+  expect end.stars() == 0
+}
+
+test "a round goes on with more fruit bruised, and can still be mended" {
+  aims = [aim_of(:small, 17, 100), aim_of(:medium, 19, 100), aim_of(:large, 32, 19)]
+  spoiled = play(levels[0], aims[..1])
+  expect counts(spoiled) == (4, 1, 2) and spoiled.can_throw() and spoiled.stars() is none
+  expect play(levels[0], aims).stars() == 2
+}
+
 test "a size that has run out can't be thrown" {
   var round = play(levels[0], [miss(:small)])
   expect round.in_basket(:small) == 0 and round.in_basket(:medium) == 2
