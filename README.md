@@ -54,7 +54,9 @@ Where the brief was silent:
 - Only the counts at the start and at the end matter for that star. It makes no difference which
   tomatoes are bruised, how many were along the way, or how many have left the tray. Fewer bruised
   ones earn nothing by that alone.
-- Par is the length of a known solution, which may not be the shortest.
+- Whenever a round ends with more bruised tomatoes on show than at the start, its card says so after
+  its counts: "More bruised fruit than you found: 2, up from 1." No other card has that sentence.
+ of a known solution, which may not be the shortest.
 - The pile has settled when everything has been all but still for a quarter of a second. That means
   slower than a millionth of a medium tomato's radius a second, since one that's balanced on another
   can creep for a long time before it topples.
@@ -112,7 +114,7 @@ Where the brief was silent:
   tested.
 - The count of throws is the number of tomatoes that have left the basket.
 - A round ends, and earns its stars, exactly as the rules above say. One that ends with more bruised
-  tomatoes on show than it began with earns none.
+  tomatoes on show than it began with earns none. That its card says why is only tested.
 - Recording a result keeps the better of it and the level's best, and leaves other levels alone. The
   level to resume at is the first that isn't mended, or the very first if they all are. That the page
   records the stars that were earned, and reads them back, is only tested.
@@ -145,9 +147,9 @@ run time. Nothing that the page shows is proved.
   and display, on gentle throws, and on random rounds.
 - A replay ends just as its throw did, on random throws and at random frame rates.
 - Every figure on a tomato's tag is in the roll call too, where a keyboard can reach it.
-- The page: the score, remarks, tags and roll call are read back, and so are sample pixels of the
-  fruit, the lines and the aim. Other tests cover interrupted pulls, a second finger, held keys, two
-  tabs, reloads and a phone's screen.
+- The page: the score, cards, remarks, tags and roll call are read back, and so are sample pixels of
+  the fruit, the lines and the aim. Other tests cover interrupted pulls, a second finger, held keys,
+  two tabs, reloads and a phone's screen.
 
 The sounds are played in the tests, but nobody has listened to them.
 

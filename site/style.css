@@ -160,7 +160,8 @@ canvas.held { cursor: grabbing }
 /* The card covers the band, which has done its work, and leaves the display in view. */
 .result {
   position: absolute;
-  top: 14%;
+  grid-row: 1 / 2;
+  top: min(16%, 100% - 17rem);  /* On a small picture it moves up, to clear the grocer's remark. */
   left: 3%;
   display: grid;
   justify-items: center;
@@ -197,7 +198,7 @@ canvas.held { cursor: grabbing }
 }
 
 @media (max-width: 50rem) {
-  .result { position: static; width: auto }
+  .result { position: static; grid-row: auto; width: auto }
   .levels { grid-template-columns: repeat(6, 1fr) }
   main { grid-template-columns: minmax(0, 1fr); padding: 0.5rem }
   h1 { font-size: 1.25rem }

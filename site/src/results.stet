@@ -13,6 +13,7 @@ table headline(stars: Stars) -> Str {
 
 pub view ResultCard(stars: Stars) {
   live verdict = game.round.pile.verdict() else game.round.as_found
+  live bruised_at_start = game.round.as_found.bruised
   live has_next = game.level_index + 1 < levels.size
 
   <section class="result" aria-label="Result">
@@ -23,6 +24,9 @@ pub view ResultCard(stars: Stars) {
       "{@verdict.complete_row_count().with_noun("complete row", "complete rows")}, "
       "in {game.round.throws.size.with_noun("throw", "throws")}."
     </p>
+    if @verdict.bruised > @bruised_at_start {
+      <p>"More bruised fruit than you found: {@verdict.bruised}, up from {@bruised_at_start}."</p>
+    }
     if stars == 2 {
       <p class="muted">"Do it in {game.round.level.par()} for the third star."</p>
     }

@@ -6,6 +6,8 @@ with test_tabs
 
 fn stars_in(tab: BrowserTab, selector: Str) -> Int { tab.count(css("{selector} .earned")) }
 
+fn card(tab: BrowserTab) -> List<Text> { tab.texts(css(".result h2, .result p")) }
+
 fn throw_as_hinted(tab: BrowserTab) {
   tab.click("Hint")
   tab.click("Throw")
@@ -89,14 +91,97 @@ const bruising_round: List<(Girth, Int, Int)> = [
   (:large, 32, 50), (:small, 37, 18), (:medium, 32, 100), (:medium, 44, 26),
 ]
 
-test "one more row earns no star if more fruit is bruised" {
+test "one more row earns no star if more fruit is bruised, and the card says why" {
   tab = open_game()
   tab.click("Display 3: Mind the Gap")
   expect score(tab) == ["8 of 10", "2 of 4", "1 on show", "0 (par 2)"]
   throw_each(tab, bruising_round)
   expect score(tab) == ["8 of 10", "3 of 4", "2 on show", "4 (par 2)"]
-  expect tab.texts(css(".result h2")) == ["What a mess"]
+  expect card(tab) == [
+    "What a mess",
+    "8 sound tomatoes and 3 complete rows, in 4 throws.",
+    "More bruised fruit than you found: 2, up from 1.",
+    "The basket is empty.",
+  ]
   expect stars_in(tab, ".result") == 0 and stars_in(tab, ".levels") == 0
+}
+
+test "the card tells of more bruised fruit even if there was no star to lose" {
+  tab = open_game()
+  tab.click("Display 3: Mind the Gap")
+  throw_each(tab, [(:large, 37, 1), (:small, 21, 100), (:medium, 49, 100), (:medium, 71, 49)])
+  expect card(tab) == [
+    "What a mess",
+    "6 sound tomatoes and 1 complete row, in 4 throws.",
+    "More bruised fruit than you found: 2, up from 1.",
+    "The basket is empty.",
+  ]
+  expect stars_in(tab, ".result") == 0
+
+  tab.click("Display 7: Two of a Kind")
+  throw_each(tab, [(:large, 16, 100), (:medium, 17, 100), (:small, 0, 1), (:small, 0, 1)])
+  expect tab.is_visible("More bruised fruit than you found: 4, up from 2.")
+}
+
+test "the tallest card leaves the grocer's remark in view, over the smallest picture" {
+  tab = open_game()
+  tab.resize(801, 600)
+  tab.click("Display 3: Mind the Gap")
+  throw_each(tab, bruising_round)
+  wait(1s)
+  box = tab.bounding_box(css(".result"))
+  expect box.y >= tab.bounding_box(css("canvas")).y
+  expect box.y + box.height <= tab.bounding_box(css(".remark")).y
+}
+
+test "the card says nothing of bruised fruit if there's as much as at the start, or less" {
+  tab = open_game()
+  tab.click("Display 7: Two of a Kind")
+  throw_each(tab, [(:small, 39, 100), (:medium, 46, 20), (:small, 46, 100), (:large, 70, 26)])
+  expect score(tab)[2] == "2 on show" and stars_in(tab, ".result") == 1
+  expect card(tab) == [
+    "Better than it was",
+    "8 sound tomatoes and 3 complete rows, in 4 throws.",
+    "The basket is empty.",
+  ]
+
+  tab.click("Try again")
+  throw_each(tab, [(:large, 23, 13), (:medium, 45, 16), (:small, 41, 45), (:small, 57, 100)])
+  expect score(tab)[2] == "1 on show" and stars_in(tab, ".result") == 0
+  expect card(tab)
+    == ["What a mess", "8 sound tomatoes and 2 complete rows, in 4 throws.", "The basket is empty."]
+}
+
+test "a mended display's card says nothing of fruit that was bruised along the way" {
+  tab = open_game()
+  throw_each(tab, [(:small, 17, 100)])
+  expect score(tab)[2] == "2 on show" and card(tab).is_empty()
+  throw_each(tab, [(:medium, 19, 100), (:large, 32, 19)])
+  expect card(tab) == [
+    "Good as new",
+    "6 sound tomatoes and 3 complete rows, in 3 throws.",
+    "Do it in 1 for the third star.",
+  ]
+  expect stars_in(tab, ".result") == 2
+}
+
+test "a saved star outlasts a round that ends with more bruised fruit, and a reload" {
+  tab = open_game()
+  tab.click("Display 3: Mind the Gap")
+  throw_each(tab, [(:large, 62, 26), (:medium, 61, 20), (:small, 51, 100), (:medium, 57, 100)])
+  expect card(tab) == [
+    "Better than it was",
+    "9 sound tomatoes and 3 complete rows, in 4 throws.",
+    "The basket is empty.",
+  ]
+  expect stars_in(tab, ".result") == 1
+
+  tab.click("Try again")
+  throw_each(tab, bruising_round)
+  expect tab.is_visible("What a mess") and stars_in(tab, ".result") == 0
+  expect stars_in(tab, ".levels button:nth-child(3)") == 1
+  tab.reload()
+  expect stars_in(tab, ".levels button:nth-child(3)") == 1
 }
 
 test "a hint after a throw of one's own says that it starts again, and does" {
