@@ -12,19 +12,6 @@ one has only been tried in Chromium.
     stet prove
     stet release        # writes the site to site/dist
 
-## Questions for the owner
-
-The brief doesn't settle these.
-
-1. **Should the forecast warn of the wall?** It stays blue when the wall will bruise the thrown
-   tomato, as it does in 3,534 of the 255,900 first throws. In 13 of them it bounces back into the
-   display and stays, such as Large 80/88 on display 9. The alternative is to follow the thrown
-   tomato to the end, which gives more of the puzzle away.
-2. **Should display 5's par be one?** It's two, but Medium 5/82 mends it in one. That isn't the roll
-   that the grocer advises. No other display with a par of two or more can be mended in one.
-3. **Should a round outlast a reload?** Only the best stars are kept. A reload, R, Retry with hint
-   or another display ends a round without asking.
-
 ## How to play
 
 Pick a size, pull the tomato back against the band, and let go. The sliders do the same, and so do
@@ -56,13 +43,18 @@ Where the brief was silent:
   ones earn nothing by that alone.
 - Whenever a round ends with more bruised tomatoes on show than at the start, its card says so after
   its counts: "More bruised fruit than you found: 2, up from 1." No other card has that sentence.
- of a known solution, which may not be the shortest.
+- Par is the length of the solution that the grocer advises, and a player who finds a shorter one
+  earns three stars. So display 5's par is two, though Medium at height 5 and strength 82 mends it.
+- A round doesn't outlast a reload, and nothing asks before one is ended. A round is six throws at
+  most, and starting again should stay instant.
 - The pile has settled when everything has been all but still for a quarter of a second. That means
   slower than a millionth of a medium tomato's radius a second, since one that's balanced on another
   can creep for a long time before it topples.
 - A tomato that leaves the tray is gone for good. There's no undo, since that would heal a bruise.
 - The first blow is the thrown tomato's contacts with other tomatoes, for 40 ms from its first one.
   Later knocks, knocks against the stand or the wall, and blows passed on aren't forecast.
+- The forecast doesn't warn of the wall. It covers the first blow alone, and the rest is for the
+  player to judge.
 - The forecast gives the tomato that's hit hardest, and that force. It warns of each sound tomato
   that the first blow hits harder than its own firmness, the thrown one included. They go from the
   hardest hit to the lightest, before rounding, with ties in the roll call's order and the thrown

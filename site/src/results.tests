@@ -184,6 +184,22 @@ test "a saved star outlasts a round that ends with more bruised fruit, and a rel
   expect stars_in(tab, ".levels button:nth-child(3)") == 1
 }
 
+test "a shorter solution than the grocer's earns three stars" {
+  tab = open_game()
+  tab.click("Display 5: Along the Counter")
+  throw_each(tab, [(:medium, 5, 82)])
+  expect card(tab) == ["A perfect swap!", "6 sound tomatoes and 3 complete rows, in 1 throw."]
+  expect stars_in(tab, ".result") == 3 and score(tab)[3] == "1 (par 2)"
+}
+
+test "a round doesn't outlast a reload" {
+  tab = open_game()
+  throw(tab, 17, 100)
+  expect score(tab) == ["3 of 6", "1 of 3", "3 on show", "1 (par 1)"]
+  tab.reload()
+  expect score(tab) == ["5 of 6", "2 of 3", "1 on show", "0 (par 1)"]
+}
+
 test "a hint after a throw of one's own says that it starts again, and does" {
   tab = open_game()
   throw(tab, 17, 100)
