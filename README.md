@@ -2,7 +2,7 @@
 
 The grocer won't take his pyramid apart, so you throw fresh tomatoes at it. Hit a row well, and the
 blow travels through it, the bruised one pops out of the far end, and yours stays behind. There are
-twelve displays to mend.
+twelve displays to mend, and you can build your own and send them to a friend.
 
 It's a web page that draws on a 2D canvas, written in Stet. Stet's pages are experimental, and this
 one has only been tried in Chromium.
@@ -22,6 +22,11 @@ pale ones are firm. Point at one to see what it can take and what it carries, or
 to see them all. The dotted line turns red if the first blow will bruise a tomato. It forecasts only
 that blow, so a soft tomato further along can still be bruised, and so can yours, against the wall.
 Hint lines up a throw that works, and Slow replay shows the last one again.
+
+Build a display opens your draft. Pick a kind of fruit, or a gap, and press the places that should
+have it. From the keyboard, Tab or the arrows go to a place, and F, O, S, V, X or G fills it. Try it
+starts a trial, and if you mend the display, Keep it puts it under Your displays. There, Copy link
+gives an address to send, Edit a copy makes it the draft, and Remove drops it.
 
 ## The rules
 
@@ -64,6 +69,67 @@ Where the brief was silent:
 - Every display is open from the start, hints cost nothing, and the browser keeps your best stars.
 - The physics is tuned for play. The fruit is slippery, and the grass mat behind it drags hard,
   which is what lets one row slide while those above it stay put.
+- The card never covers a tomato. Where there's no room for it beside the pyramid, it goes under the
+  picture.
+
+## Displays of your own
+
+These must always hold:
+
+1. Every display on the shelf can be mended in par by following its hints, however it got there.
+2. A display is set out just as it was built, and keeps the rules on bruises, identity and judging.
+3. Nothing done with one display changes another's stars, and stars that are already saved stay.
+
+**Building**
+
+- There's one draft, which outlasts a reload and is the same in every tab. It begins as three rows
+  of ordinary fruit, an empty title and one medium in the basket.
+- It has three to six rows. They're added, full of ordinary fruit, or taken away at the bottom.
+- Each place is firm, ordinary, soft, very soft, bruised or a gap. The fruit is as in the twelve.
+- The basket holds one to six, of any sizes.
+- The title has 30 characters at most, once spaces at its ends are dropped, and the field cuts off
+  any more. A character is a Unicode code point, and a space is any white space.
+- Try it is refused with the first of these that applies:
+  1. "Give it a title."
+  2. "Every tomato needs two beneath it." The bottom row is exempt.
+  3. "There's nothing to mend."
+  4. "The basket needs at least N." N counts the bruised fruit and the gaps.
+- Otherwise it starts a trial, which is an ordinary round with no par, hint or stars. Back to
+  building returns to the draft, which no throw changes.
+- Only a trial that mends the display offers Keep it. That shelves the display that was tried, with
+  the trial's throws as its solution, and opens it.
+
+**The shelf**
+
+- Your displays lists each by title, with its best stars, oldest first. It outlasts a reload, and
+  two tabs keep each other's displays and stars.
+- A shelved display starts with no stars, and plays by every rule of the twelve, par and Hint
+  included. Its card has no Next display.
+- Its stars are its own, whatever its title. They never count towards the 36, or change where the
+  game resumes.
+- Two displays are the same when title, places and basket all match. Shelving one again adds no
+  second. It keeps its stars and position, and takes the new solution only if that's shorter. A round
+  that's under way in another tab keeps the par that it began with.
+- Edit a copy makes it the draft, in place of the one that was there, and leaves the shelved one
+  alone.
+- Remove asks first, and drops it with its stars. In any tab where it was open, the game goes to
+  where it would resume.
+
+**Links**
+
+Copy link shows and copies the page's address with the whole shelved display in it:
+
+    ?rows=g-vx-ooo&basket=sl&throws=l18.35-s34.25&title=Soft%20Spot
+
+- Rows go from the top down: f, o, s, v, x for bruised, and g for a gap. Sizes are s, m and l, in any
+  order in the basket. A throw is size, height and strength. Other parameters are ignored, and so is
+  a second one of the same name.
+- Opening a link shelves its display and starts a fresh round, without showing the solution. The link
+  then leaves the address bar, so a reload can't bring back a display that has been removed.
+- The display must pass the rules for building. Every throw must be one that a player could make at
+  that point, and the last must mend it. Otherwise, or if only some of the four parts are there,
+  nothing saved changes, and the game opens as usual and says "That link doesn't hold a display that
+  can be mended."
 
 ## What's proved
 
