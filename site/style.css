@@ -29,6 +29,7 @@ h1 { margin: 0 auto 0 0; color: var(--primary-text); font-size: 1.75rem }
 aside, .play, .throwing { display: grid; gap: 0.75rem }
 
 .play, .picture { position: relative }
+.play { container-type: inline-size }
 
 canvas {
   display: block;
@@ -157,16 +158,10 @@ canvas.held { cursor: grabbing }
 .throw { height: 2.9rem; font-size: 1.1rem }
 .round-buttons { display: grid; grid-template-columns: 1fr 1fr; gap: 0.4rem }
 
-/* The card covers the band, which has done its work, and leaves the display in view. */
 .result {
-  position: absolute;
-  grid-row: 1 / 2;
-  top: min(16%, 100% - 17rem);  /* On a small picture it moves up, to clear the grocer's remark. */
-  left: 3%;
   display: grid;
   justify-items: center;
   gap: 0.5rem;
-  width: max(31%, 13rem);
   padding: 1rem;
   border-radius: 14px;
   background: var(--card);
@@ -177,6 +172,12 @@ canvas.held { cursor: grabbing }
   h2, p { margin: 0 }
   h2 { font: bold 1.4rem var(--font-heading) }
   .stars { font-size: 2.5rem }
+}
+
+/* Where a third of the picture is wide enough, the card covers the band, which has done its work.
+   No tomato comes to rest in that third. Otherwise the card goes under the picture. */
+@container (min-width: 42rem) {
+  .result { position: absolute; grid-row: 1 / 2; top: 16%; left: 2.5%; width: 31% }
 }
 
 @keyframes arrive { from { opacity: 0; scale: 0.85 } }

@@ -1,7 +1,8 @@
 // What the page's tests share.
-import test_tabs { BrowserTab, TestColor, becomes_true, css, open_tab, wait }
+import test_tabs { BoundingBox, BrowserTab, TestColor, becomes_true, css, open_tab, wait }
 import ./camera { Camera }
 import ./stand { RowCount, Stand }
+import ./tomato { Girth }
 import ./vector { Vector }
 
 pub fn open_game() -> BrowserTab {
@@ -16,6 +17,13 @@ pub fn pixel_of(tab: BrowserTab, rows: RowCount, x: F64, y: F64) -> Vector {
   camera = Camera(Stand { rows })
   scale = tab.bounding_box(css("canvas")).width / camera.width()
   Vector { x: x - camera.left, y: camera.top - y } * scale
+}
+
+// The part of the picture that a tomato on the tray can reach, even one that overhangs its end.
+pub fn room_for_fruit(tab: BrowserTab, rows: RowCount) -> BoundingBox {
+  canvas = tab.bounding_box(css("canvas"))
+  left = pixel_of(tab, rows, -Stand { rows }.half_width() - Girth.large.radius, 0.0).x
+  BoundingBox { ..canvas, x: canvas.x + left, width: canvas.width - left }
 }
 
 pub fn color_at(tab: BrowserTab, rows: RowCount, x: F64, y: F64) -> TestColor {

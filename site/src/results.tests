@@ -1,5 +1,5 @@
 import test_tabs { BrowserTab, css, wait }
-import ./helpers { aim_shown, open_game, score, throw, wait_for_verdict }
+import ./helpers { aim_shown, open_game, room_for_fruit, score, throw, wait_for_verdict }
 import ./tomato { Girth }
 
 with test_tabs
@@ -123,15 +123,37 @@ test "the card tells of more bruised fruit even if there was no star to lose" {
   expect tab.is_visible("More bruised fruit than you found: 4, up from 2.")
 }
 
-test "the tallest card leaves the grocer's remark in view, over the smallest picture" {
+test "the tallest card leaves the grocer's remark in view, with the smallest pictures" {
   tab = open_game()
-  tab.resize(801, 600)
   tab.click("Display 3: Mind the Gap")
   throw_each(tab, bruising_round)
+
+  // This is the smallest picture that the card goes over.
+  tab.resize(1028, 700)
   wait(1s)
   box = tab.bounding_box(css(".result"))
   expect box.y >= tab.bounding_box(css("canvas")).y
   expect box.y + box.height <= tab.bounding_box(css(".remark")).y
+
+  tab.resize(801, 600)
+  wait(100ms)
+  remark = tab.bounding_box(css(".remark"))
+  expect tab.bounding_box(css(".result")).y >= remark.y + remark.height
+}
+
+test "the card covers no tomato of the widest display, in a window of any size" {
+  set_time_limit(2m)
+  tab = open_game()
+  tab.click("Display 12: The Harvest Show")
+  for _ in 0..4 { throw_as_hinted(tab) }
+  wait(1s)
+  for width in [360, 800, 801, 820, 900, 1027, 1028, 1280, 1920] {
+    for height in [500, 1100] {
+      tab.resize(width, height)
+      wait(100ms)
+      expect not tab.bounding_box(css(".result")).overlaps(room_for_fruit(tab, 6))
+    }
+  }
 }
 
 test "the card says nothing of bruised fruit if there's as much as at the start, or less" {
