@@ -1,32 +1,34 @@
 // A level is a display to mend, and a basket to mend it from.
 import ./aim { Aim }
+import ./filling { Rows }
 import ./pile { Pile, Stock }
-import ./stand { Place, RowCount, Stand }
+import ./stand { Place, Stand }
 import ./tomato { Girth, Identity }
 
-// `rows` goes from the top down, with a letter for each place, as `firmness_of` reads them.
 // `solution` is a way to mend the display, and its length is the level's par.
 pub data Level {
   title: Text,
   advice: Text,
-  rows: List<Text>,
+  rows: Rows,
   basket: List<Girth>,
   solution: List<Aim>,
 }
 
 pub fn Level.par(self) -> Int { @solution.size }
 
+pub fn Level.stand(self) -> Stand { Stand { rows: @rows.size } }
+
 // The display as the player finds it, already at rest.
 pub fn Level.set_out(self) -> Pile {
   claim result.is_settled() and result.basket_size() == @basket.size
 
-  stand = Stand { rows: RowCount.of(@rows.size) else panic("a level has 1 to 6 rows") }
+  stand = @stand()
   var stock = List<Stock>()
   for place in stand.places() {
-    letter = @rows[@rows.size - 1 - place.row].words().list()[place.column]
-    if letter == "." { continue }
-    (name, firmness) = (@name(stock.size), firmness_of(letter))
-    identity = Identity { name, girth: :medium, firmness, came_bruised: letter == "x" }
+    filling = @rows[@rows.size - 1 - place.row][place.column]
+    if filling == :gap { continue }
+    (name, firmness) = (@name(stock.size), filling.firmness)
+    identity = Identity { name, girth: :medium, firmness, came_bruised: filling == :bruised }
     stock.push(Stock { identity, place })
   }
 
@@ -38,17 +40,6 @@ pub fn Level.set_out(self) -> Pile {
   var pile = Pile(stand, stock)
   pile.settle()
   pile
-}
-
-// The letters stand for firm, ordinary, soft and very soft. An x is bruised, and a dot is a gap.
-fn firmness_of(letter: Str) -> Size {
-  match letter {
-    "f" => 260
-    "o" => 180
-    "s" | "x" => 110
-    "v" => 70
-    else => panic("no tomato is written as {letter}")
-  }
 }
 
 // The bigger a fresh tomato is, the riper it is.

@@ -1,3 +1,5 @@
+import ./filling { write_rows }
+
 fn is_mended_by(level: Level, aims: [Aim]) -> Bool {
   var pile = level.set_out()
   for aim in aims {
@@ -11,15 +13,15 @@ fn is_mended_by(level: Level, aims: [Aim]) -> Bool {
 test "each display stands as it's written, with only its x's bruised" {
   level = levels[each(0..levels.size)]
   pile = level.set_out()
-  var rows = level.rows.map(row => row.words().map(_ => "."))
+  var rows = level.rows.map(row => row.map(_ => "g"))
   for id, tomato in pile.tomatoes {
     if pile.place_of(id) is some(place) {
       rows[rows.size - 1 - place.row][place.column] = if tomato.is_bruised() { "x" } else { "o" }
     }
   }
 
-  written = level.rows.map(row => row.replace("f", "o").replace("s", "o").replace("v", "o"))
-  expect rows.map(row => row.join(" ")) == written
+  written = write_rows(level.rows).replace("f", "o").replace("s", "o").replace("v", "o")
+  expect rows.map(row => row.join("")).join("-") == written
   expect not is_mended_by(level, [])
 }
 
@@ -33,7 +35,7 @@ test "no two levels share a title, since that's what their stars are saved under
 }
 
 test "each letter and each size has its own firmness" {
-  level = Level { ..levels[0], rows: [".", "v x", "f o s"], basket: [:large, :small, :medium] }
+  level = Level { ..levels[0], rows: rows_of("g-vx-fos"), basket: [:large, :small, :medium] }
   cast = level.set_out().tomatoes.map(it => it.identity)
   expect cast.map(it => it.firmness) == [260, 180, 110, 70, 110, 220, 260, 240]
   expect cast[..5].all(it => it.girth == :medium) and cast[5..].map(it => it.girth) == level.basket

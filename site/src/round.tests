@@ -1,4 +1,5 @@
 import ./aim { Height, Strength, max_height }
+import ./filling { rows_of }
 import ./levels { levels }
 import ./physics
 
@@ -33,18 +34,18 @@ test "an empty basket ends the round, with a star only if the display is better 
 }
 
 // The sound fruit, complete rows and stars after a round of one throw.
-fn outcome(rows: List<Text>, aim: Aim) -> (Int, Int, Int) {
-  round = play(Level { ..levels[0], rows, basket: [aim.girth] }, [aim])
+fn outcome(rows: Str, aim: Aim) -> (Int, Int, Int) {
+  round = play(Level { ..levels[0], rows: rows_of(rows), basket: [aim.girth] }, [aim])
   verdict = round.pile.verdict() else panic("it has settled")
   (verdict.sound, verdict.complete_row_count(), round.stars() else panic("the basket is empty"))
 }
 
 test "one more complete row earns a star, and so does one more sound tomato" {
   // This has 8 sound tomatoes and 2 complete rows to begin with.
-  expect outcome(["x", "o x", "o o o", "o o o o"], aim_of(:medium, 44, 100)) == (8, 3, 1)
+  expect outcome("x-ox-ooo-oooo", aim_of(:medium, 44, 100)) == (8, 3, 1)
 
   // This has 4 and 2.
-  expect outcome(["o", "x x", "o o o"], aim_of(:large, 18, 60)) == (5, 2, 1)
+  expect outcome("o-xx-ooo", aim_of(:large, 18, 60)) == (5, 2, 1)
 }
 
 // The sound fruit, complete rows and bruised fruit on show.
