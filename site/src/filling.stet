@@ -1,4 +1,5 @@
 // What a place in a display is filled with, and how rows of places are written.
+import json { Json }
 
 pub table Filling | label: Str  | letter: Str | firmness: Size {
   firm            | "Firm"      | "f"         | 260
@@ -8,6 +9,8 @@ pub table Filling | label: Str  | letter: Str | firmness: Size {
   bruised         | "Bruised"   | "x"         | 110
   gap             | "Gap"       | "g"         | 0
 }
+
+pub Filling is Json
 
 // A pyramid's rows go from the top down, so each has one more place than the one before.
 pub type Rows = List<List<Filling>>
