@@ -123,7 +123,7 @@ canvas.held { cursor: grabbing }
   b { color: var(--chalk); font: bold 1.6rem / 1.1 var(--font-heading); font-variant-numeric: lining-nums }
 }
 
-.basket button, .round-buttons > button, .levels button { background: var(--card); box-shadow: 0 1px 2px #4a2a1040 }
+.basket button, .round-buttons > button, .stepper button, .levels button { background: var(--card); box-shadow: 0 1px 2px #4a2a1040 }
 .basket button[aria-pressed="true"], .levels button[aria-current="true"] { box-shadow: 0 0 0 2px var(--primary) }
 
 .basket {
@@ -137,8 +137,8 @@ canvas.held { cursor: grabbing }
 }
 
 .fruit-icon {
-  width: 2.6rem;
-  height: 2.6rem;
+  width: var(--swatch, 2.6rem);
+  height: var(--swatch, 2.6rem);
   border-radius: 50%;
   background:
     radial-gradient(ellipse 26% 13% at 50% 11%, #3f9638 95%, transparent),
@@ -157,6 +157,39 @@ canvas.held { cursor: grabbing }
 .outlook.danger { font-weight: bold }
 .throw { height: 2.9rem; font-size: 1.1rem }
 .round-buttons { display: grid; grid-template-columns: 1fr 1fr; gap: 0.4rem }
+.round-buttons .build { grid-column: 1 / -1 }
+
+.draft { overflow: clip; border-radius: 14px; box-shadow: 0 2px 10px #4a2a1040 }
+.draft canvas { cursor: auto; touch-action: auto }
+.places { position: relative }
+
+.places button {
+  position: absolute;
+  min-width: 0;
+  min-height: 0;
+  translate: -50% -50%;
+  border-radius: 35%;
+  cursor: pointer;
+  touch-action: manipulation;
+}
+
+@media (hover: hover) {
+  .places button:hover { background: #ffffff50 }
+}
+
+.places button:focus-visible { outline: 3px solid #fff; box-shadow: 0 0 0 5px #34508c }
+
+.fillings { --swatch: 2rem }
+.firm-fruit { --skin: hsl(18 92% 58%) }
+.ordinary-fruit { --skin: hsl(3 83% 47%) }
+.soft-fruit { --skin: hsl(350 75% 37%) }
+.very_soft-fruit { --skin: hsl(342 70% 32%) }
+.bruised-fruit { --skin: hsl(20 30% 45%) }
+.fruit-icon.gap-fruit { border: 2px dashed #e9f7d0; background: #3c7a42 }
+
+.steppers { display: grid; gap: 0.3rem }
+.stepper { display: grid; grid-template-columns: 1fr auto 1.5rem auto; align-items: center; gap: 0.4rem }
+.stepper b { text-align: center }
 
 .result {
   display: grid;
@@ -205,4 +238,9 @@ canvas.held { cursor: grabbing }
   h1 { font-size: 1.25rem }
   .remark { min-height: 4.6rem; font-size: 1rem }
   .throwing { order: -1 }
+}
+
+/* A phone shows only the pyramid's part of the stall, so that each place is big enough to touch. */
+@media (max-width: 32rem) {
+  .places { width: 190%; margin: -16% 0 -12% -62% }
 }

@@ -1,4 +1,5 @@
 import icons { Icon }
+import ./builder { Builder }
 import ./controls { Chalkboard, RoundButtons, ThrowControls }
 import ./game
 import ./help { HelpButton }
@@ -10,7 +11,7 @@ import ./sound
 import ./stage { Stage }
 
 view Page() {
-  <main on.keydown={keys.press(event)}>
+  <main on.keydown={if game.showing != :draft { keys.press(event) }}>
     <header>
       <h1>"Swap the Bruised Tomato"</h1>
       <HelpButton/>
@@ -22,16 +23,20 @@ view Page() {
         <Icon name={if sound.is_muted { icons.volume_x } else { icons.volume_2 }}/>
       </button>
     </header>
-    <div class="play">
-      <Stage/>
-      <p class="remark" role="status">{remarks.remark_on(game.round)}</p>
-      if not replay.is_playing and game.round.stars() is some(stars) { <ResultCard stars={stars}/> }
-    </div>
-    <aside>
-      <Chalkboard/>
-      <ThrowControls/>
-      <RoundButtons/>
-    </aside>
+    if game.showing == :draft { <Builder/> } else { <Play/> }
     <LevelRow/>
   </main>
+}
+
+view Play() {
+  <div class="play">
+    <Stage/>
+    <p class="remark" role="status">{remarks.remark_on(game.round)}</p>
+    if not replay.is_playing and game.round.stars() is some(stars) { <ResultCard stars={stars}/> }
+  </div>
+  <aside>
+    <Chalkboard/>
+    <ThrowControls/>
+    <RoundButtons/>
+  </aside>
 }

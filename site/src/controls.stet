@@ -1,6 +1,7 @@
 // The chalkboard with the score, and the controls for a throw.
 import icons { Icon }
 import ./aim { max_height }
+import ./builder
 import ./game
 import ./inspector { RollCallButton }
 import ./keys
@@ -15,7 +16,10 @@ pub view Chalkboard() {
   live stand = game.round.pile.stand
 
   <section class="chalkboard" aria-label="Score">
-    <h2>"{game.level_index + 1}. {game.round.level.title}"</h2>
+    <h2>
+      if game.showing is :one_of_twelve(index) { "{index + 1}. " }
+      {game.round.level.title}
+    </h2>
     <dl>
       <Tally label="Sound fruit" count={@verdict?.sound} note="of {@stand.places().size}"/>
       <Tally
@@ -114,5 +118,8 @@ pub view RoundButtons() {
       if replay.is_playing { "Stop replay" } else { "Slow replay" }
     </button>
     <RollCallButton/>
+    <button class="build" on.click={builder.open()}>
+      <Icon name={icons.hammer}/>"Build a display"
+    </button>
   </div>
 }

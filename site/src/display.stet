@@ -93,6 +93,20 @@ pub fn Display.remove_row(edit self) {
   if @can_remove_row() { @rows = copy @rows[..@rows.size - 1] }
 }
 
+// Rows count from the top here. Another tab may just have taken this one away.
+pub fn Display.fill(edit self, row: Size, column: Size, filling: Filling) {
+  require column <= row
+
+  claim @title == old @title and @basket == old @basket and @rows.size == old @rows.size
+  claim every down, places in @rows {
+    every across, now in places {
+      now == if (down, across) == (row, column) { filling } else { (old @rows)[down][across] }
+    }
+  }
+
+  if row < @rows.size { @rows[row][column] = filling }
+}
+
 // Why a display can't be tried.
 pub type Flaw = untitled | unsupported | nothing_to_mend | basket_needs(Int)
 

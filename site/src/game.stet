@@ -4,6 +4,7 @@ import ./aim { Aim, max_height }
 import ./effects
 import ./forecast { Forecast, forecast }
 import ./frames
+import ./level { Level }
 import ./levels { levels }
 import ./playback
 import ./progress { Progress }
@@ -16,8 +17,11 @@ live saved = storage.slot("progress", Progress {})
 pub live progress = @saved.value
 pub live total_stars = levels.sum(level => Int(@progress.stars_for(level.title)))
 
-pub var level_index = @progress.place_to_resume(levels)
-pub var round = Round(levels[@level_index])
+// What's on the stall.
+pub type Showing = one_of_twelve(index: Int) | draft
+
+pub var showing = Showing.one_of_twelve(@progress.place_to_resume(levels))
+pub var round = Round(level_for(@showing))
 
 // The aim outlasts a throw and a fresh start, so that a player can correct it a little at a time.
 pub var chosen_aim = Aim { girth: :medium, height: 18, strength: 40 }
@@ -33,14 +37,22 @@ pub live outlook: Forecast? = if @ready_aim is some(aim) {
   none
 }
 
-pub fn open_level(index: Int) {
-  @level_index = index
-  @round = Round(levels[index])
+// The draft isn't played, so behind it there's a round in which nothing happens.
+fn level_for(wanted: Showing) -> Level {
+  match wanted {
+    :one_of_twelve(index) => levels[index]
+    :draft => levels[0]
+  }
+}
+
+pub fn open(wanted: Showing) {
+  @round = Round(level_for(wanted))
+  @showing = wanted
   set_aim(@chosen_aim)
   effects.clear()
 }
 
-pub fn start_again() { open_level(@level_index) }
+pub fn start_again() { open(@showing) }
 
 // Lines up the next throw of a known solution, which means starting again if the player has left
 // it.

@@ -70,7 +70,7 @@ pub fn cancel() {
 
 // A key can make a throw or set out a new display in the middle of a pull, and that ends the pull.
 task let_go_when_things_change {
-  restart on game.round.throws, game.round.level
+  restart on game.round.throws, game.round.level, game.showing
 
   @grip = none
 }

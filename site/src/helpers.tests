@@ -1,6 +1,7 @@
 // What the page's tests share.
 import test_tabs { BoundingBox, BrowserTab, TestColor, becomes_true, css, open_tab, wait }
 import ./camera { Camera }
+import ./filling { Filling, rows_of, write_rows }
 import ./stand { RowCount, Stand }
 import ./tomato { Girth }
 import ./vector { Vector }
@@ -59,4 +60,33 @@ pub fn throws_shown(tab: BrowserTab) -> Text { score(tab)[3] }
 pub fn point_at(tab: BrowserTab, rows: RowCount, x: F64, y: F64) {
   pixel = pixel_of(tab, rows, x, y)
   tab.point_at(css("canvas"), pixel.x, pixel.y)
+}
+
+// The draft's rows, written as they are in a link.
+pub fn draft_rows(tab: BrowserTab) -> Text {
+  row_count = tab.texts(css(".stepper b"))[0].to_int() else panic("it's a number")
+  write_rows(List.filled_by(row_count, row => {
+    List.filled_by(row + 1, column => {
+      name = tab.name_of(place(row, column))
+      Filling.all.first_where(it => name.ends_with(": {it.label}")) else panic("it's named {name}")
+    })
+  }))
+}
+
+// The counts of small, medium and large.
+pub fn draft_basket(tab: BrowserTab) -> List<Text> { copy tab.texts(css(".stepper b"))[1..] }
+
+// Rows count from the top, and from 0.
+pub fn place(row: Int, column: Int) -> Text { css("#place-{row}-{column}") }
+
+// Changes each place of the draft that differs from these rows.
+pub fn build(tab: BrowserTab, rows: Str) {
+  before = rows_of(draft_rows(tab))
+  for row, fillings in rows_of(rows) {
+    for column, filling in fillings {
+      if filling == before[row][column] { continue }
+      tab.click(filling.label)
+      tab.click(place(row, column))
+    }
+  }
 }

@@ -22,6 +22,13 @@ pub fn Level.stand(self) -> Stand { Stand { rows: @rows.size } }
 pub fn Level.set_out(self) -> Pile {
   claim result.is_settled() and result.basket_size() == @basket.size
 
+  var pile = @stack()
+  pile.settle()
+  pile
+}
+
+// Each tomato at the center of its place, before any has moved.
+pub fn Level.stack(self) -> Pile {
   stand = @stand()
   var stock = List<Stock>()
   for place in stand.places() {
@@ -37,9 +44,7 @@ pub fn Level.set_out(self) -> Pile {
     stock.push(Stock { identity, place: none })
   }
 
-  var pile = Pile(stand, stock)
-  pile.settle()
-  pile
+  Pile(stand, stock)
 }
 
 // The bigger a fresh tomato is, the riper it is.

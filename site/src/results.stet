@@ -14,7 +14,6 @@ table headline(stars: Stars) -> Str {
 pub view ResultCard(stars: Stars) {
   live verdict = game.round.pile.verdict() else game.round.as_found
   live bruised_at_start = game.round.as_found.bruised
-  live has_next = game.level_index + 1 < levels.size
 
   <section class="result" aria-label="Result">
     <StarRow stars={stars}/>
@@ -31,16 +30,22 @@ pub view ResultCard(stars: Stars) {
       <p class="muted">"Do it in {game.round.level.par()} for the third star."</p>
     }
     if stars < 2 { <p class="muted">"The basket is empty."</p> }
-    if stars >= 2 and @has_next {
-      <button class="primary" autofocus on.click={game.open_level(game.level_index + 1)}>
-        "Next display"<Icon name={icons.arrow_right}/>
-      </button>
-    } else if stars >= 2 {
-      <p>"That was the last display. You have {game.total_stars} of {levels.size * 3} stars."</p>
-    } else {
+    if stars < 2 {
       <button class="primary" autofocus on.click={game.start_again()}>"Try again"</button>
+    } else if game.showing is :one_of_twelve(index) {
+      <Onward next={index + 1}/>
     }
   </section>
+}
+
+view Onward(next: Int) {
+  if next < levels.size {
+    <button class="primary" autofocus on.click={game.open(:one_of_twelve(next))}>
+      "Next display"<Icon name={icons.arrow_right}/>
+    </button>
+  } else {
+    <p>"That was the last display. You have {game.total_stars} of {levels.size * 3} stars."</p>
+  }
 }
 
 view StarRow(stars: Stars) {
@@ -54,9 +59,9 @@ pub view LevelRow() {
     for index, level in levels key index {
       <button
         aria-label="Display {index + 1}: {level.title}"
-        aria-current={index == game.level_index}
+        aria-current={game.showing == :one_of_twelve(index)}
         on.click={
-          game.open_level(index)
+          game.open(:one_of_twelve(index))
           Window.scroll_into_view("picture")
         }
       >

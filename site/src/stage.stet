@@ -24,31 +24,11 @@ live scene = if replay.pile is some(pile) {
 }
 
 pub view Stage() {
-  var pen: Pen? = none
-  var pixel_width = 960
-
-  fn attach(canvas: HTMLCanvasElement) {
-    @pen = canvas.get_context("2d").map(context => Pen { context })
-    ResizeObserver(_ => {
-      @pixel_width = (F64(canvas.client_width) * window.device_pixel_ratio).to_int_clamped(16, 4096)
-    }).observe(canvas)
-  }
-
-  task paint {
-    restart on @pen, @pixel_width, @scene
-
-    if @pen is some(pen) {
-      pen.resize(@pixel_width)
-      picture.draw(pen, @scene)
-    }
-  }
-
   <div class="picture" id="picture">
-    <canvas
-      role="img"
+    <Painting
+      scene={@scene}
       aria-label="A pyramid of tomatoes on a market stall. The roll call lists each one."
       class.held={grip.is_held}
-      on.mount={attach(element)}
       on.pointerdown={
         grip.press(event)
         inspect(event)
@@ -60,10 +40,33 @@ pub view Stage() {
       on.pointerleave={if not event.touch { inspector.point_at(none) }}
       on.pointerup={grip.release(event)}
       on.pointercancel={grip.cancel()}
-    ></canvas>
+    />
     <FirstPrompt/>
     if replay.is_playing { <p class="caption">"Slow replay"</p> } else { <inspector.Tag/> }
   </div>
+}
+
+pub view Painting(scene: Scene, ...canvas) {
+  var pen: Pen? = none
+  var pixel_width = 960
+
+  fn attach(canvas: HTMLCanvasElement) {
+    @pen = canvas.get_context("2d").map(context => Pen { context })
+    ResizeObserver(_ => {
+      @pixel_width = (F64(canvas.client_width) * window.device_pixel_ratio).to_int_clamped(16, 4096)
+    }).observe(canvas)
+  }
+
+  task paint {
+    restart on @pen, @pixel_width, scene
+
+    if @pen is some(pen) {
+      pen.resize(@pixel_width)
+      picture.draw(pen, scene)
+    }
+  }
+
+  <canvas role="img" on.mount={attach(element)} ...></canvas>
 }
 
 // Until a new player's first throw, a label hangs over the tomato.

@@ -1,0 +1,16 @@
+// The display that the player is building, which the browser keeps.
+import storage
+import ./display { Basket, first_draft, fit_title }
+import ./filling { Filling }
+
+live saved = storage.slot("draft", first_draft)
+pub live display = @saved.value
+
+pub fn set_title(typed: Str) { @saved.change(it => it.title = fit_title(typed)) }
+pub fn set_basket(basket: Basket) { @saved.change(it => it.basket = basket) }
+pub fn add_row() { @saved.change(it => it.add_row()) }
+pub fn remove_row() { @saved.change(it => it.remove_row()) }
+
+pub fn fill(row: Size, column: Size, filling: Filling) {
+  @saved.change(it => it.fill(row, column, filling))
+}
