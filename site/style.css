@@ -117,7 +117,7 @@ canvas.held { cursor: grabbing }
   background: var(--slate);
   color: var(--chalk);
 
-  h2 { margin-bottom: 0.5rem; font: bold 1.25rem var(--font-heading) }
+  h2 { margin-bottom: 0.5rem; font: bold 1.25rem var(--font-heading); overflow-wrap: anywhere }
   dl { display: grid; grid-template-columns: 1fr 1fr; gap: 0.4rem 1rem }
   dt, dd { margin: 0; color: #cfd6c8; font-size: 0.85rem }
   b { color: var(--chalk); font: bold 1.6rem / 1.1 var(--font-heading); font-variant-numeric: lining-nums }
@@ -157,7 +157,7 @@ canvas.held { cursor: grabbing }
 .outlook.danger { font-weight: bold }
 .throw { height: 2.9rem; font-size: 1.1rem }
 .round-buttons { display: grid; grid-template-columns: 1fr 1fr; gap: 0.4rem }
-.round-buttons .build { grid-column: 1 / -1 }
+.round-buttons > button:nth-of-type(odd):last-of-type { grid-column: 1 / -1 }
 
 .draft { overflow: clip; border-radius: 14px; box-shadow: 0 2px 10px #4a2a1040 }
 .draft canvas { cursor: auto; touch-action: auto }

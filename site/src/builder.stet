@@ -2,6 +2,7 @@
 import icons { Icon }
 import ./art/picture { Scene }
 import ./camera { Camera, aspect_ratio }
+import ./display { Flaw }
 import ./draft
 import ./filling { Filling }
 import ./game
@@ -18,6 +19,22 @@ pub fn open() {
 }
 
 pub view Builder() {
+  // Why Try it was refused, until the draft is changed.
+  var refusal: Flaw? = none
+
+  task forget_refusal {
+    restart on draft.display
+
+    @refusal = none
+  }
+
+  fn try_it() {
+    @refusal = draft.display.flaw()
+    if @refusal is not none { return }
+    game.open(:trial(draft.display.trimmed()))
+    Window.scroll_into_view("picture")
+  }
+
   <div class="play">
     <Stall/>
     <p class="remark" role="status">"Pick some fruit, or a gap, and press where it should go."</p>
@@ -40,6 +57,8 @@ pub view Builder() {
       />
       for girth in Girth.all { <BasketStepper girth={girth}/> }
     </div>
+    <p class="outlook danger" role="alert">{@refusal?.message() else ""}</p>
+    <button class="primary throw" on.click={try_it()}>"Try it"</button>
   </aside>
 }
 
@@ -73,6 +92,9 @@ view PlaceButton(stand: Stand, row: Size, column: Size, filling: Filling) {
       "ArrowRight" => focus_place(row, column + 1)
       "ArrowUp" => focus_place(row - 1, min(column, row - 1))
       "ArrowDown" => focus_place(row + 1, column)
+
+      // The press that opened the draft may still be held down.
+      "Enter" => if not event.repeat { return }
       else => draft.fill(row, column, Filling.from_letter(event.key.lower_ascii()) else return)
     }
 

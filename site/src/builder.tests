@@ -1,7 +1,7 @@
 import test_tabs { BrowserTab, css, wait }
 import ./helpers {
-  aim_shown, build, color_at, draft_basket, draft_rows, is_brown, is_ripe, open_game, pixel_of,
-  place, set_aim,
+  aim_shown, build, card, score, stars_in, throw, throw_each, try_soft_spot, color_at, draft_basket,
+  draft_rows, is_brown, is_ripe, open_game, pixel_of, place, set_aim,
 }
 
 with test_tabs
@@ -99,4 +99,63 @@ test "a saved draft that isn't a pyramid is ignored" {
   )
   tab.click("Build a display")
   expect draft_rows(tab) == "o-oo-ooo"
+}
+
+fn refusal(tab: BrowserTab) -> List<Text> {
+  tab.click("Try it")
+  tab.texts(css(".outlook"))
+}
+
+test "Try it gives the first reason to refuse, and otherwise starts a trial" {
+  tab = open_builder()
+  expect refusal(tab) == ["Give it a title."]
+  tab.type("Title", "Soft Spot")
+  expect not tab.is_visible("Give it a title.")
+  expect refusal(tab) == ["There's nothing to mend."]
+  build(tab, "o-gx-ooo")
+  expect refusal(tab) == ["Every tomato needs two beneath it."]
+  build(tab, "g-vx-ooo")
+  expect refusal(tab) == ["The basket needs at least 2."]
+  for step in ["Add a large", "Add a small", "Take away a medium"] { tab.click("{step} tomato") }
+  tab.click("Try it")
+  expect score(tab) == ["4 of 6", "1 of 3", "1 on show", "0 so far"]
+  expect tab.texts(css(".round-buttons > button"))
+    == ["Start again", "Slow replay", "Roll call", "Back to building"]
+}
+
+test "a trial earns no star, and its throws don't change the draft" {
+  tab = open_game()
+  try_soft_spot(tab)
+  throw_each(tab, [(:large, 18, 60), (:small, 34, 25)])
+  expect score(tab) == ["5 of 6", "2 of 3", "1 on show", "2 so far"]
+  expect card(tab) == [
+    "Not mended yet",
+    "5 sound tomatoes and 2 complete rows, in 2 throws.",
+    "The basket is empty.",
+  ]
+  expect tab.count(css(".result .stars")) == 0 and tab.texts(css(".result button")) == ["Try again"]
+  tab.click("Back to building")
+  tab.reload()
+  tab.click("Build a display")
+  expect draft_rows(tab) == "g-vx-ooo" and draft_basket(tab) == ["1", "0", "1"]
+}
+
+test "mending a trial earns nothing for the one of the twelve that has its title" {
+  tab = open_builder()
+  tab.type("Title", "Top of the Heap")
+  build(tab, "x-oo-ooo")
+  tab.click("Try it")
+  throw(tab, 32, 60)
+  expect card(tab) == ["It can be mended", "6 sound tomatoes and 3 complete rows, in 1 throw."]
+  expect stars_in(tab, "main") == 0 and tab.stored(:local, "progress") is none
+}
+
+test "holding Enter down on Back to building doesn't change the draft" {
+  tab = open_game()
+  try_soft_spot(tab)
+  tab.focus("Back to building")
+  tab.key_down("enter")
+  tab.key_repeat("enter")
+  tab.key_up("enter")
+  expect tab.is_focused(place(0, 0)) and draft_rows(tab) == "g-vx-ooo"
 }

@@ -14,10 +14,12 @@ import ./tomato { Girth }
 pub view Chalkboard() {
   live verdict = game.round.pile.verdict()
   live stand = game.round.pile.stand
+  live par_note = if game.is_trial { "so far" } else { "(par {game.round.level.par()})" }
 
   <section class="chalkboard" aria-label="Score">
     <h2>
       if game.showing is :one_of_twelve(index) { "{index + 1}. " }
+      if game.is_trial { "Trial: " }
       {game.round.level.title}
     </h2>
     <dl>
@@ -28,7 +30,7 @@ pub view Chalkboard() {
         note="of {@stand.rows}"
       />
       <Tally label="Bruised" count={@verdict?.bruised} note="on show"/>
-      <Tally label="Throws" count={game.round.throws.size} note="(par {game.round.level.par()})"/>
+      <Tally label="Throws" count={game.round.throws.size} note={@par_note}/>
     </dl>
   </section>
 }
@@ -109,17 +111,20 @@ view BasketChoice(girth: Girth) {
 pub view RoundButtons() {
   <div class="round-buttons">
     <button on.click={game.start_again()}><Icon name={icons.rotate_ccw}/>"Start again"</button>
-    <button disabled={not game.round.pile.is_settled()} on.click={game.take_hint()}>
-      <Icon name={icons.lightbulb}/>
-      if game.round.hint() is none { "Retry with hint" } else { "Hint" }
-    </button>
+    if not game.is_trial {
+      <button disabled={not game.round.pile.is_settled()} on.click={game.take_hint()}>
+        <Icon name={icons.lightbulb}/>
+        if game.round.hint() is none { "Retry with hint" } else { "Hint" }
+      </button>
+    }
     <button disabled={not replay.can_start} on.click={replay.toggle()}>
       <Icon name={icons.snail}/>
       if replay.is_playing { "Stop replay" } else { "Slow replay" }
     </button>
     <RollCallButton/>
-    <button class="build" on.click={builder.open()}>
-      <Icon name={icons.hammer}/>"Build a display"
+    <button on.click={builder.open()}>
+      <Icon name={icons.hammer}/>
+      if game.is_trial { "Back to building" } else { "Build a display" }
     </button>
   </div>
 }

@@ -1,6 +1,7 @@
 // The state of the game, and everything that a player can do to it.
 import storage
 import ./aim { Aim, max_height }
+import ./display { Display }
 import ./effects
 import ./forecast { Forecast, forecast }
 import ./frames
@@ -18,10 +19,12 @@ pub live progress = @saved.value
 pub live total_stars = levels.sum(level => Int(@progress.stars_for(level.title)))
 
 // What's on the stall.
-pub type Showing = one_of_twelve(index: Int) | draft
+pub type Showing = one_of_twelve(index: Int) | draft | trial(Display)
 
 pub var showing = Showing.one_of_twelve(@progress.place_to_resume(levels))
 pub var round = Round(level_for(@showing))
+
+pub live is_trial = @showing is :trial(_)
 
 // The aim outlasts a throw and a fresh start, so that a player can correct it a little at a time.
 pub var chosen_aim = Aim { girth: :medium, height: 18, strength: 40 }
@@ -42,6 +45,7 @@ fn level_for(wanted: Showing) -> Level {
   match wanted {
     :one_of_twelve(index) => levels[index]
     :draft => levels[0]
+    :trial(display) => display.level("Show me that it can be mended, and you can keep it.", [])
   }
 }
 
@@ -108,6 +112,8 @@ task play_out {
 
 fn finish(stars: Stars) {
   if stars >= 2 { effects.celebrate(@round.pile.stand) }
-  title = @round.level.title
-  @saved.change(it => it.record(title, stars))
+  match @showing {
+    :one_of_twelve(index) => @saved.change(it => it.record(levels[index].title, stars))
+    :draft | :trial(_) => {}
+  }
 }

@@ -90,3 +90,30 @@ pub fn build(tab: BrowserTab, rows: Str) {
     }
   }
 }
+
+pub fn stars_in(tab: BrowserTab, selector: Str) -> Int { tab.count(css("{selector} .earned")) }
+
+pub fn card(tab: BrowserTab) -> List<Text> { tab.texts(css(".result h2, .result p")) }
+
+pub fn throw_as_hinted(tab: BrowserTab) {
+  tab.click("Hint")
+  tab.click("Throw")
+  wait_for_verdict(tab)
+}
+
+// Each throw is a size, a height and a strength.
+pub fn throw_each(tab: BrowserTab, throws: [(Girth, Int, Int)]) {
+  for (girth, height, strength) in throws {
+    tab.click(css(".basket button", showing: girth.label))
+    throw(tab, height, strength)
+  }
+}
+
+// Builds a display from the first draft, and starts its trial.
+pub fn try_soft_spot(tab: BrowserTab) {
+  tab.click("Build a display")
+  tab.type("Title", " Soft Spot ")
+  build(tab, "g-vx-ooo")
+  for step in ["Add a large", "Add a small", "Take away a medium"] { tab.click("{step} tomato") }
+  tab.click("Try it")
+}

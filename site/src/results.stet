@@ -16,8 +16,14 @@ pub view ResultCard(stars: Stars) {
   live bruised_at_start = game.round.as_found.bruised
 
   <section class="result" aria-label="Result">
-    <StarRow stars={stars}/>
-    <h2>{headline(stars)}</h2>
+    if game.is_trial {
+      <h2>
+        if @verdict.is_perfect() { "It can be mended" } else { "Not mended yet" }
+      </h2>
+    } else {
+      <StarRow stars={stars}/>
+      <h2>{headline(stars)}</h2>
+    }
     <p>
       "{@verdict.sound.with_noun("sound tomato", "sound tomatoes")} and "
       "{@verdict.complete_row_count().with_noun("complete row", "complete rows")}, "
@@ -26,7 +32,7 @@ pub view ResultCard(stars: Stars) {
     if @verdict.bruised > @bruised_at_start {
       <p>"More bruised fruit than you found: {@verdict.bruised}, up from {@bruised_at_start}."</p>
     }
-    if stars == 2 {
+    if stars == 2 and not game.is_trial {
       <p class="muted">"Do it in {game.round.level.par()} for the third star."</p>
     }
     if stars < 2 { <p class="muted">"The basket is empty."</p> }

@@ -1,18 +1,11 @@
-import test_tabs { BrowserTab, css, wait }
-import ./helpers { aim_shown, open_game, room_for_fruit, score, throw, wait_for_verdict }
+import test_tabs { css, wait }
+import ./helpers {
+  aim_shown, card, open_game, room_for_fruit, score, stars_in, throw, throw_as_hinted, throw_each,
+  wait_for_verdict,
+}
 import ./tomato { Girth }
 
 with test_tabs
-
-fn stars_in(tab: BrowserTab, selector: Str) -> Int { tab.count(css("{selector} .earned")) }
-
-fn card(tab: BrowserTab) -> List<Text> { tab.texts(css(".result h2, .result p")) }
-
-fn throw_as_hinted(tab: BrowserTab) {
-  tab.click("Hint")
-  tab.click("Throw")
-  wait_for_verdict(tab)
-}
 
 test "the hints mend every display in turn, in the browser's own arithmetic" {
   set_time_limit(3m)
@@ -76,14 +69,6 @@ test "a display that's better but not mended earns one star, and is where play r
   tab.reload()
   expect stars_in(tab, ".levels") == 6
   expect tab.texts(css(".chalkboard h2")) == ["3. Mind the Gap"]
-}
-
-// Each throw is a size, a height and a strength.
-fn throw_each(tab: BrowserTab, throws: [(Girth, Int, Int)]) {
-  for (girth, height, strength) in throws {
-    tab.click(css(".basket button", showing: girth.label))
-    throw(tab, height, strength)
-  }
 }
 
 // On display 3, these complete one more row, and leave one more tomato bruised.
