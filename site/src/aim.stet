@@ -1,4 +1,5 @@
 // How a player's aim becomes a throw. An aim is in whole steps, so a throw can be repeated exactly.
+import json { Json }
 import ./physics { Body, gravity }
 import ./stand { Stand }
 import ./tomato { Girth }
@@ -9,6 +10,7 @@ pub type Strength = Int where 1 <= it <= 100
 
 // At a height of 0, the tomato is rolled along the counter.
 pub data Aim { girth: Girth, height: Height, strength: Strength }
+pub Aim is Json
 
 const lowest_y = 1.1
 const height_step = 0.1

@@ -1,11 +1,14 @@
 // Who a tomato is, and the rule for bruising. Forces are in newtons, and a medium tomato weighs
 // one.
+import json { Json }
 
 pub table Girth | label: Str | radius: F64 | weight: F64 {
   small         | "Small"    | 0.86        | 0.65
   medium        | "Medium"   | 1.0         | 1.0
   large         | "Large"    | 1.15        | 1.7
 }
+
+pub Girth is Json
 
 // Everything about a tomato that never changes. Its firmness is the most force that it can take.
 pub data Identity { name: Text, girth: Girth, firmness: Size, came_bruised: Bool = false }
