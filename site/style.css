@@ -227,6 +227,18 @@ canvas.held { cursor: grabbing }
   button { display: grid; justify-items: center; gap: 0; height: auto; padding: 0.3rem 0 }
 }
 
+.shelf {
+  grid-column: 1 / -1;
+
+  h2 { margin-block: 0.25rem 0.5rem; font: bold 1.25rem var(--font-heading) }
+  ul { display: grid; gap: 0.4rem; margin: 0; padding: 0; list-style: none }
+  li { display: flex; flex-wrap: wrap; align-items: center; margin: 0; padding: 0.2rem; border-radius: var(--radius) }
+  li { background: var(--card); box-shadow: 0 1px 2px #4a2a1040 }
+  li:has([aria-current="true"]) { box-shadow: 0 0 0 2px var(--primary) }
+  .open { flex: 1 1 20rem; justify-content: start; height: auto; text-align: start; white-space: normal }
+  b { min-width: 0; overflow-wrap: anywhere }
+}
+
 @media (prefers-reduced-motion: reduce) {
   .result { animation: none }
 }

@@ -7,6 +7,7 @@ import ./keys
 import ./remarks
 import ./replay
 import ./results { LevelRow, ResultCard }
+import ./shelf_list { ShelfList }
 import ./sound
 import ./stage { Stage }
 
@@ -25,6 +26,7 @@ view Page() {
     </header>
     if game.showing == :draft { <Builder/> } else { <Play/> }
     <LevelRow/>
+    <ShelfList/>
   </main>
 }
 

@@ -10,6 +10,7 @@ import ./levels { levels }
 import ./playback
 import ./progress { Progress }
 import ./round { Round, Stars }
+import ./shelf { Shelf, Shelved, key_of, shelve }
 import ./sound
 import ./tomato { Girth }
 import ./vector { Vector }
@@ -18,8 +19,12 @@ live saved = storage.slot("progress", Progress {})
 pub live progress = @saved.value
 pub live total_stars = levels.sum(level => Int(@progress.stars_for(level.title)))
 
+live saved_shelf = storage.records<Shelved>("shelf")
+pub live shelved: Shelf = @saved_shelf.all
+pub live is_shelf_loading = @saved_shelf.is_loading
+
 // What's on the stall.
-pub type Showing = one_of_twelve(index: Int) | draft | trial(Display)
+pub type Showing = one_of_twelve(index: Int) | shelved(key: Text) | draft | trial(Display)
 
 pub var showing = Showing.one_of_twelve(@progress.place_to_resume(levels))
 pub var round = Round(level_for(@showing))
@@ -44,6 +49,7 @@ pub live outlook: Forecast? = if @ready_aim is some(aim) {
 fn level_for(wanted: Showing) -> Level {
   match wanted {
     :one_of_twelve(index) => levels[index]
+    :shelved(key) => @shelved[key].level()
     :draft => levels[0]
     :trial(display) => display.level("Show me that it can be mended, and you can keep it.", [])
   }
@@ -57,6 +63,27 @@ pub fn open(wanted: Showing) {
 }
 
 pub fn start_again() { open(@showing) }
+
+// Returns false, and changes nothing, unless the throws mend the display.
+pub fn shelve_and_open(display: Display, throws: [Aim]) -> Bool {
+  // Until it has been read, a display that's there would pass for a new one, and lose its stars.
+  if @is_shelf_loading { panic("the shelf hasn't been read") }
+  entry = shelve(@shelved, display, throws) else return false
+  key = key_of(display)
+  save(key, entry)
+  open(:shelved(key))
+  true
+}
+
+pub fn keep_trial() {
+  :trial(display) = copy @showing else return
+  if not shelve_and_open(display, copy @round.throws) { panic("a trial plays the same way twice") }
+}
+
+// Saving an entry that hasn't changed could undo what another tab has just done to it.
+fn save(key: Str, entry: Shelved) {
+  if @shelved.get(key) != entry { @saved_shelf.set(key, entry) }
+}
 
 // Lines up the next throw of a known solution, which means starting again if the player has left
 // it.
@@ -114,6 +141,11 @@ fn finish(stars: Stars) {
   if stars >= 2 { effects.celebrate(@round.pile.stand) }
   match @showing {
     :one_of_twelve(index) => @saved.change(it => it.record(levels[index].title, stars))
+    :shelved(key) => {
+      var entry = copy (@shelved.get(key) else return)
+      entry.record(stars)
+      save(key, entry)
+    }
     :draft | :trial(_) => {}
   }
 }

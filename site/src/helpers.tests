@@ -117,3 +117,13 @@ pub fn try_soft_spot(tab: BrowserTab) {
   for step in ["Add a large", "Add a small", "Take away a medium"] { tab.click("{step} tomato") }
   tab.click("Try it")
 }
+
+// Each display on the shelf, with its stars.
+pub fn shelf_shown(tab: BrowserTab) -> List<(Text, Int)> {
+  titles = tab.texts(css(".shelf li b"))
+  List.filled_by(titles.size, at => (titles[at], stars_in(tab, ".shelf li:nth-child({at + 1})")))
+}
+
+pub fn heading(tab: BrowserTab) -> Text { tab.texts(css(".chalkboard h2")).join("") }
+
+pub const soft_spot_solution: List<(Girth, Int, Int)> = [(:large, 18, 35), (:small, 34, 25)]

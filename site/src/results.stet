@@ -38,6 +38,10 @@ pub view ResultCard(stars: Stars) {
     if stars < 2 { <p class="muted">"The basket is empty."</p> }
     if stars < 2 {
       <button class="primary" autofocus on.click={game.start_again()}>"Try again"</button>
+    } else if game.is_trial {
+      <button class="primary" autofocus disabled={game.is_shelf_loading} on.click={game.keep_trial()}>
+        "Keep it"
+      </button>
     } else if game.showing is :one_of_twelve(index) {
       <Onward next={index + 1}/>
     }
@@ -54,7 +58,7 @@ view Onward(next: Int) {
   }
 }
 
-view StarRow(stars: Stars) {
+pub view StarRow(stars: Stars) {
   <span class="stars" role="img" aria-label="{stars} of 3 stars">
     for star in 1..=3 { <span class.earned={star <= stars}>"★"</span> }
   </span>
