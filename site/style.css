@@ -86,6 +86,10 @@ canvas.held { cursor: grabbing }
 .help { width: 36rem }
 .help li { margin-block: 0.4rem }
 .help h2 { outline: none }
+.sharing { width: 36rem }
+.sharing h2 { overflow-wrap: anywhere }
+.sharing textarea { width: 100%; word-break: break-all }
+.toasts { --toasts-inset: 0.5rem 0.5rem auto auto }  /* At the bottom, one would cover Throw on a phone. */
 .roll-call { width: 58rem; max-width: calc(100vw - 1rem) }
 
 /* The grocer's speech bubble, whose tail points up at him. */

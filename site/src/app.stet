@@ -1,4 +1,5 @@
 import icons { Icon }
+import widgets/toasts
 import ./builder { Builder }
 import ./controls { Chalkboard, RoundButtons, ThrowControls }
 import ./game
@@ -27,6 +28,7 @@ view Page() {
     if game.showing == :draft { <Builder/> } else { <Play/> }
     <LevelRow/>
     <ShelfList/>
+    <toasts.ToastList/>
   </main>
 }
 

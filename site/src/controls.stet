@@ -8,6 +8,7 @@ import ./keys
 import ./level { fresh_firmness }
 import ./remarks
 import ./replay
+import ./sharing { CopyLinkButton }
 import ./tomato { Girth }
 
 // The counts are blank while anything moves, since the display is only judged at rest.
@@ -126,5 +127,8 @@ pub view RoundButtons() {
       <Icon name={icons.hammer}/>
       if game.is_trial { "Back to building" } else { "Build a display" }
     </button>
+    if game.showing is :shelved(key) and game.shelved.get(key) is some(entry) {
+      <CopyLinkButton entry={entry}/>
+    }
   </div>
 }

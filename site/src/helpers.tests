@@ -6,8 +6,8 @@ import ./stand { RowCount, Stand }
 import ./tomato { Girth }
 import ./vector { Vector }
 
-pub fn open_game() -> BrowserTab {
-  tab = open_tab("/")
+pub fn open_game(address: Str = "/", browser: Str = "tab") -> BrowserTab {
+  tab = open_tab(address, browser: browser)
   tab.set_frame_rate(10)
   wait(100ms)
   tab
@@ -127,3 +127,25 @@ pub fn shelf_shown(tab: BrowserTab) -> List<(Text, Int)> {
 pub fn heading(tab: BrowserTab) -> Text { tab.texts(css(".chalkboard h2")).join("") }
 
 pub const soft_spot_solution: List<(Girth, Int, Int)> = [(:large, 18, 35), (:small, 34, 25)]
+
+pub const soft_spot_link = "/?rows=g-vx-ooo&basket=sl&throws=l18.35-s34.25&title=Soft%20Spot"
+pub const big_link =
+  "/?rows=x-sx-ooo-osox-oosoo-fooofo&basket=ssmmll&throws=s82.70-l64.55-m33.75-s86.20&title=Big"
+
+pub fn visit(tab: BrowserTab, address: Str) {
+  tab.visit(address)
+  tab.set_frame_rate(10)
+  wait(100ms)
+}
+
+// Presses a Copy link, and returns what it shows and copies, without the site's name.
+pub fn copy_link(tab: BrowserTab, button: Str = "Copy link") -> Text {
+  tab.click(button)
+  wait(100ms)
+  address = tab.value("Link")
+  expect tab.copied() == address and tab.is_visible("Copied. Send it to a friend.")
+  tab.click("Close")
+  (scheme, rest) = address.cut_text("://")
+  expect scheme is "http" | "https"
+  "/{rest?.cut('/').1 else ""}"
+}

@@ -1,6 +1,7 @@
 // The list of the player's own displays.
 import ./game
 import ./results { StarRow }
+import ./sharing { CopyLinkButton }
 import ./shelf { Shelved, oldest_first }
 
 pub view ShelfList() {
@@ -28,5 +29,6 @@ view ShelfRow(id: Str, entry: Shelved) {
       <b>{entry.display.title}</b>
       <StarRow stars={entry.stars}/>
     </button>
+    <CopyLinkButton entry={entry} class="ghost" aria-label="Copy link to {entry.display.title}"/>
   </li>
 }

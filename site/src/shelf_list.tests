@@ -1,7 +1,7 @@
 import test_tabs { BrowserTab, css, wait }
 import ./helpers {
-  build, card, heading, open_game, score, shelf_shown, soft_spot_solution, stars_in, throw,
-  throw_as_hinted, throw_each, try_soft_spot,
+  build, card, copy_link, soft_spot_link, heading, open_game, score, shelf_shown,
+  soft_spot_solution, stars_in, throw, throw_as_hinted, throw_each, try_soft_spot,
 }
 
 with test_tabs
@@ -19,6 +19,7 @@ test "Keep it shelves the display with no stars, and opens it with the trial's t
   tab = keep_soft_spot()
   expect shelf_shown(tab) == [("Soft Spot", 0)] and heading(tab) == "Soft Spot"
   expect score(tab) == ["4 of 6", "1 of 3", "1 on show", "0 (par 2)"]
+  expect copy_link(tab) == soft_spot_link
   for _ in 0..2 { throw_as_hinted(tab) }
   expect card(tab) == ["A perfect swap!", "6 sound tomatoes and 3 complete rows, in 2 throws."]
   expect stars_in(tab, ".result") == 3 and tab.count(css(".result button")) == 0

@@ -1,0 +1,51 @@
+// Sending a display as a link, and opening one that was sent.
+import browser
+import icons { Icon }
+import router
+import widgets/dialog
+import widgets/toasts
+import ./game
+import ./link { Link, is_meant_as_link }
+import ./shelf { Shelved }
+
+task open_link {
+  run while not game.is_shelf_loading
+
+  query = Text(router.url.cut('#').0.cut('?').1 else "")
+  if not is_meant_as_link(query) { return }
+  if Link.read(query) is some(sent) and game.shelve_and_open(sent.display, sent.throws) {
+    // Left in the address, it would show the solution, and undo a removal at the next reload.
+    router.replace("/")
+  } else {
+    toasts.show("That link doesn't hold a display that can be mended.", kind: :error, duration: 0s)
+  }
+}
+
+pub view CopyLinkButton(entry: Shelved, ...button) {
+  var shown: Text? = none
+  var outcome = ""
+
+  action copy_link() {
+    restart if running
+
+    query = Link { display: entry.display, throws: entry.solution }.query()
+    address = "{window.origin}{window.location.pathname}?{query}"
+    @shown = address
+    @outcome = ""
+    @outcome = if await Clipboard.write(address) {
+      "Copied. Send it to a friend."
+    } else {
+      "This browser wouldn't copy it, so select it and copy it yourself."
+    }
+  }
+
+  <button on.click={copy_link()} ...><Icon name={icons.link}/>"Copy link"</button>
+  if @shown is some(address) {
+    <dialog.Dialog class="sharing" aria-label="Send this display" on.close={@shown = none}>
+      <h2>{entry.display.title}</h2>
+      <textarea aria-label="Link" readonly value={address}></textarea>
+      <p role="status">{@outcome}</p>
+      <footer><button class="primary" autofocus on.click={@shown = none}>"Close"</button></footer>
+    </dialog.Dialog>
+  }
+}

@@ -1,0 +1,102 @@
+import test_tabs { BrowserTab, css, wait }
+import ./helpers {
+  aim_shown, big_link, card, copy_link, heading, open_game, room_for_fruit, score, shelf_shown,
+  soft_spot_link, stars_in, throw_as_hinted, throw_each, throws_shown, visit,
+}
+
+with test_tabs
+
+const complaint = "That link doesn't hold a display that can be mended."
+
+test "a link opens a fresh round, whose best stars are kept apart from the twelve's" {
+  set_time_limit(2m)
+  tab = open_game(soft_spot_link)
+  expect shelf_shown(tab) == [("Soft Spot", 0)] and heading(tab) == "Soft Spot"
+  expect score(tab) == ["4 of 6", "1 of 3", "1 on show", "0 (par 2)"]
+  expect aim_shown(tab) == ["18", "40"] and tab.address() == "/"
+  for _ in 0..2 { throw_as_hinted(tab) }
+  expect stars_in(tab, ".result") == 3
+  visit(tab, "/")
+  expect shelf_shown(tab) == [("Soft Spot", 3)] and stars_in(tab, ".levels") == 0
+
+  tab.click(css(".shelf .open"))
+  tab.click("Start again")
+  throw_each(tab, [(:large, 18, 60), (:small, 34, 25)])
+  expect stars_in(tab, ".result") == 1 and shelf_shown(tab) == [("Soft Spot", 3)]
+}
+
+test "a link to a display that's shelved keeps its stars, and can only shorten its par" {
+  set_time_limit(2m)
+  heap = "/?rows=x-oo-ooo&title=Top%20of%20the%20Heap"
+  first = "{heap}&basket=smml&throws=s53.100-m32.60"
+  tab = open_game(first)
+  expect throws_shown(tab) == "0 (par 2)"
+  throw_each(tab, [(:small, 53, 100), (:medium, 32, 60)])
+  expect stars_in(tab, ".result") == 3 and stars_in(tab, ".levels") == 0
+
+  for link in ["{heap}&basket=lmms&throws=m32.60", "{heap}&basket=lmms&throws=m32.61", first] {
+    visit(tab, link)
+    expect shelf_shown(tab) == [("Top of the Heap", 3)] and throws_shown(tab) == "0 (par 1)"
+    tab.click("Hint")
+    expect aim_shown(tab) == ["32", "60"]
+      and tab.attribute("Medium, 2 left", "aria-pressed") == "true"
+  }
+
+  visit(tab, "/")
+  expect heading(tab) == "1. Top of the Heap"
+}
+
+test "a link that can't be mended saves nothing, and the game opens as usual" {
+  set_time_limit(2m)
+  tab = open_game()
+  for query in [
+    "rows=x-oo-ooo&basket=smml&title=T&throws=m32.5",
+    "rows=x-oo-ooo&basket=smml&title=T&throws=m32.60-s53.100",
+    "rows=x-oo-ooo&basket=smml&title=T&throws=s53.100-s53.100-m32.60",
+    "rows=x-oo-ooo&basket=smml&title=T",
+    "rows=x-oo-oo&basket=smml&title=T&throws=m32.60",
+    "rows=x-oq-ooo&basket=smml&title=T&throws=m32.60",
+    "rows=x-oo-ooo&basket=ssmmmll&title=T&throws=m32.60",
+    "rows=x-oo-ooo&basket=smml&title={"T".repeat(31)}&throws=m32.60",
+    "rows=x-oo-ooo&basket=smml&title=%20&throws=m32.60",
+    "rows=g-oo-ooo&basket=m&throws=m54.5&title=Fish%20%26%20%3Cb%3EChips",
+  ] {
+    visit(tab, "/?{query}")
+    expect tab.is_visible(complaint) and heading(tab) == "1. Top of the Heap"
+    expect shelf_shown(tab).is_empty() and tab.stored_keys(:local).is_empty()
+  }
+}
+
+test "other parameters are ignored" {
+  tab = open_game("/?from=chat")
+  expect not tab.is_visible(complaint) and heading(tab) == "1. Top of the Heap"
+  link = "/?rows=x-oo-ooo&basket=smml&throws=m32.60&title=T"
+  for address in [link, "{link}&from=chat", "{link}#top"] {
+    visit(tab, address)
+    expect not tab.is_visible(complaint) and heading(tab) == "T" and shelf_shown(tab) == [("T", 0)]
+    expect copy_link(tab) == link
+  }
+}
+
+test "a title is shown as plain text, and its link opens the same display in another browser" {
+  link = "/?rows=g-oo-ooo&basket=m&throws=m53.5&title=Fish%20%26%20%3Cb%3EChips"
+  tab = open_game(link)
+  copied = copy_link(tab, "Copy link to Fish & <b>Chips")
+  expect copied == link
+  for opened in [tab, open_game(copied, browser: "friend")] {
+    expect heading(opened) == "Fish & <b>Chips" and shelf_shown(opened) == [("Fish & <b>Chips", 0)]
+    expect score(opened) == ["5 of 6", "2 of 3", "0 on show", "0 (par 1)"]
+  }
+}
+
+test "the hints mend a link's six rows, and in a window 820 wide the card covers no tomato" {
+  set_time_limit(2m)
+  tab = open_game(big_link)
+  tab.resize(820, 1100)
+  expect score(tab) == ["18 of 21", "3 of 6", "3 on show", "0 (par 4)"]
+  for _ in 0..4 { throw_as_hinted(tab) }
+  wait(1s)
+  expect card(tab) == ["A perfect swap!", "21 sound tomatoes and 6 complete rows, in 4 throws."]
+  expect shelf_shown(tab) == [("Big", 3)]
+  expect not tab.bounding_box(css(".result")).overlaps(room_for_fruit(tab, 6))
+}
