@@ -1,4 +1,5 @@
 import icons { Icon }
+import widgets/dialog
 import widgets/toasts
 import ./builder { Builder }
 import ./controls { Chalkboard, RoundButtons, ThrowControls }
@@ -11,6 +12,9 @@ import ./results { LevelRow, ResultCard }
 import ./shelf_list { ShelfList }
 import ./sound
 import ./stage { Stage }
+
+// A display and its stars are only dropped once the player has said yes.
+claim before game.unshelve(_) { dialog.confirm returned true }
 
 view Page() {
   <main on.keydown={if game.showing != :draft { keys.press(event) }}>
@@ -29,6 +33,7 @@ view Page() {
     <LevelRow/>
     <ShelfList/>
     <toasts.ToastList/>
+    <dialog.ConfirmDialog/>
   </main>
 }
 

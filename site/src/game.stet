@@ -26,7 +26,9 @@ pub live is_shelf_loading = @saved_shelf.is_loading
 // What's on the stall.
 pub type Showing = one_of_twelve(index: Int) | shelved(key: Text) | draft | trial(Display)
 
-pub var showing = Showing.one_of_twelve(@progress.place_to_resume(levels))
+live resuming = Showing.one_of_twelve(@progress.place_to_resume(levels))
+
+pub var showing = @resuming
 pub var round = Round(level_for(@showing))
 
 pub live is_trial = @showing is :trial(_)
@@ -83,6 +85,15 @@ pub fn keep_trial() {
 // Saving an entry that hasn't changed could undo what another tab has just done to it.
 fn save(key: Str, entry: Shelved) {
   if @shelved.get(key) != entry { @saved_shelf.set(key, entry) }
+}
+
+pub fn unshelve(key: Str) { @saved_shelf.remove(key) }
+
+// It may have been removed in another tab.
+task leave_what_was_removed {
+  run while @showing is :shelved(key) and not @shelved.has(key)
+
+  open(@resuming)
 }
 
 // Lines up the next throw of a known solution, which means starting again if the player has left

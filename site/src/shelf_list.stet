@@ -1,4 +1,8 @@
 // The list of the player's own displays.
+import icons { Icon }
+import widgets/dialog
+import ./builder
+import ./draft
 import ./game
 import ./results { StarRow }
 import ./sharing { CopyLinkButton }
@@ -17,6 +21,8 @@ pub view ShelfList() {
 }
 
 view ShelfRow(id: Str, entry: Shelved) {
+  live title = entry.display.title
+
   <li>
     <button
       class="ghost open"
@@ -26,9 +32,31 @@ view ShelfRow(id: Str, entry: Shelved) {
         Window.scroll_into_view("picture")
       }
     >
-      <b>{entry.display.title}</b>
+      <b>{@title}</b>
       <StarRow stars={entry.stars}/>
     </button>
-    <CopyLinkButton entry={entry} class="ghost" aria-label="Copy link to {entry.display.title}"/>
+    <CopyLinkButton entry={entry} class="ghost" aria-label="Copy link to {@title}"/>
+    <button
+      class="ghost"
+      aria-label="Edit a copy of {@title}"
+      on.click={
+        draft.replace_with(entry.display)
+        builder.open()
+      }
+    >
+      <Icon name={icons.pencil}/>"Edit a copy"
+    </button>
+    <button class="ghost" aria-label="Remove {@title}" on.click={ask_to_remove(id, @title)}>
+      <Icon name={icons.trash}/>"Remove"
+    </button>
   </li>
+}
+
+action ask_to_remove(id: Text, title: Text) {
+  skip if running
+
+  (question, detail) = ("Remove “{title}”?", "Its stars go with it.")
+  if await dialog.confirm(question, detail: detail, accept: "Remove", is_destructive: true) {
+    game.unshelve(id)
+  }
 }

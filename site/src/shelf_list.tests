@@ -1,8 +1,11 @@
-import test_tabs { BrowserTab, css, wait }
+import test_tabs { BrowserTab, css, open_blank_tab, wait }
+import ./filling
 import ./helpers {
-  build, card, copy_link, soft_spot_link, heading, open_game, score, shelf_shown,
-  soft_spot_solution, stars_in, throw, throw_as_hinted, throw_each, try_soft_spot,
+  big_link, build, card, draft_basket, draft_rows, pixel_of, visit, wait_for_verdict, copy_link,
+  soft_spot_link, heading, open_game, score, shelf_shown, soft_spot_solution, stars_in, throw,
+  throw_as_hinted, throw_each, try_soft_spot,
 }
+import ./stand { Stand }
 
 with test_tabs
 
@@ -52,4 +55,112 @@ test "a display that can't be saved can still be built, kept and played" {
   wait(1s)
   tab.click("Start again")
   expect shelf_shown(tab) == [("Soft Spot", 0)] and heading(tab) == "Soft Spot"
+}
+
+fn remove(tab: BrowserTab, number: Int) {
+  tab.click(css(".shelf li:nth-child({number}) button", showing: "Remove"))
+  tab.click("Remove")
+  wait(100ms)
+}
+
+test "a copy is a display of its own, and one that's removed loses its stars and position" {
+  set_time_limit(2m)
+  tab = open_game(soft_spot_link)
+  for _ in 0..2 { throw_as_hinted(tab) }
+  tab.click("Edit a copy of Soft Spot")
+  expect draft_rows(tab) == "g-vx-ooo" and draft_basket(tab) == ["1", "0", "1"]
+  build(tab, "g-fx-ooo")
+  expect not tab.is_visible("Keep it")
+  tab.click("Try it")
+  for step in soft_spot_solution {
+    expect not tab.is_visible("Keep it")
+    throw_each(tab, [step])
+  }
+
+  tab.click("Keep it")
+  expect shelf_shown(tab) == [("Soft Spot", 3), ("Soft Spot", 0)]
+  expect copy_link(tab, css(".shelf li:first-child button", showing: "Copy link")) == soft_spot_link
+
+  remove(tab, 1)
+  expect shelf_shown(tab) == [("Soft Spot", 0)] and heading(tab) == "Soft Spot"
+  visit(tab, soft_spot_link)
+  expect shelf_shown(tab) == [("Soft Spot", 0), ("Soft Spot", 0)]
+  expect copy_link(tab, css(".shelf li:last-child button", showing: "Copy link")) == soft_spot_link
+}
+
+test "Remove asks first, and each tab that had the display open goes to where it would resume" {
+  other = open_game(soft_spot_link)
+  other.store(:local, "progress", `{"best":{"Top of the Heap":2}}`)
+  tab = open_game(soft_spot_link)
+  tab.click("Remove Soft Spot")
+  tab.click("Cancel")
+  expect shelf_shown(tab) == [("Soft Spot", 0)] and heading(tab) == "Soft Spot"
+
+  // The other tab's last throw is in the air, and mustn't bring the display back.
+  throw_as_hinted(other)
+  other.click("Hint")
+  other.click("Throw")
+  remove(tab, 1)
+  wait(10s)
+  expect heading(tab) == "2. The Far End" and heading(other) == "2. The Far End"
+  tab.reload()
+  wait(100ms)
+  expect shelf_shown(tab).is_empty() and shelf_shown(other).is_empty()
+  expect stars_in(tab, ".levels") == 2
+}
+
+test "two tabs that shelve and mend at the same moment keep each other's displays and stars" {
+  link = "/?rows=x-oo-ooo&basket=m&throws=m32.60&title="
+  tabs = [open_blank_tab(), open_blank_tab()]
+  for number, tab in tabs { tab.visit("{link}Tab{number}") }
+  wait(100ms)
+  for tab in tabs {
+    tab.set_frame_rate(10)
+    tab.click("Hint")
+    tab.click("Throw")
+  }
+
+  for tab in tabs { wait_for_verdict(tab) }
+  wait(100ms)
+  expect shelf_shown(tabs[0]) == shelf_shown(tabs[1])
+  expect shelf_shown(tabs[0]).sorted() == [("Tab0", 3), ("Tab1", 3)]
+}
+
+test "a shorter solution from another tab is par from the next round, and stars don't undo it" {
+  link = "/?rows=x-oo-ooo&basket=sm&title=T&throws="
+  tab = open_game("{link}s53.100-m32.60")
+  other = open_game("{link}m32.60")
+  for _ in 0..2 { throw_as_hinted(tab) }
+  tab.click("Start again")
+  wait(100ms)
+  expect score(tab)[3] == "0 (par 1)" and shelf_shown(other) == [("T", 3)]
+}
+
+test "on a phone, a touch changes each of a copy's 21 places, and no other" {
+  set_time_limit(2m)
+  tab = open_blank_tab()
+  tab.add_touch_screen()
+  tab.resize(390, 844)
+  visit(tab, big_link)
+  tab.tap("Edit a copy of Big")
+  tab.tap("Very soft")
+  expect not tab.overflows_horizontally(css("html"))
+
+  stand = Stand { rows: 6 }
+  var expected = filling.rows_of("x-sx-ooo-osox-oosoo-fooofo")
+  for place in stand.places() {
+    center = stand.center_of(place)
+    pixel = pixel_of(tab, 6, center.x, center.y)
+    tab.finger_down(css(".places"), pixel.x, pixel.y)
+    tab.finger_up()
+    expected[5 - place.row][place.column] = :very_soft
+    expect draft_rows(tab) == filling.write_rows(expected)
+  }
+
+  frame = tab.bounding_box(css(".draft"))
+  for box in tab.bounding_boxes(css(".places button")) {
+    expect min(box.width, box.height) >= 40.0
+    expect frame.x <= box.x and box.x + box.width <= frame.x + frame.width
+    expect frame.y <= box.y and box.y + box.height <= frame.y + frame.height
+  }
 }
