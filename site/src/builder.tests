@@ -159,3 +159,16 @@ test "holding Enter down on Back to building doesn't change the draft" {
   tab.key_up("enter")
   expect tab.is_focused(place(0, 0)) and draft_rows(tab) == "g-vx-ooo"
 }
+
+test "a high aim outlasts going back to building, unless the pyramid gets too low for it" {
+  tab = open_builder()
+  tab.type("Title", "Tall")
+  build(tab, "g-oo-ooo")
+  tab.click("Add a row")
+  tab.click("Try it")
+  set_aim(tab, 65, 20)
+  for step in ["Back to building", "Try it"] { tab.click(step) }
+  expect aim_shown(tab) == ["65", "20"]
+  for step in ["Back to building", "Take away a row", "Try it"] { tab.click(step) }
+  expect aim_shown(tab) == ["53", "20"]
+}

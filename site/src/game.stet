@@ -60,7 +60,7 @@ fn level_for(wanted: Showing) -> Level {
 pub fn open(wanted: Showing) {
   @round = Round(level_for(wanted))
   @showing = wanted
-  set_aim(@chosen_aim)
+  if wanted != :draft { set_aim(@chosen_aim) }
   effects.clear()
 }
 
