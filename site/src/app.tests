@@ -169,6 +169,10 @@ test "a new player is shown what to do, until their first throw" {
   tab.click("How to play")
   expect tab.has_text(css("dialog"), "it never recovers")
   expect tab.has_text(css("dialog"), "no more bruised tomatoes are on show than you found")
+  for button in ["Build a display", "Keep it", "Copy link", "Edit a copy", "Remove"] {
+    expect tab.has_text(css("dialog"), button)
+  }
+
   tab.click("Got it")
   throw(tab, 17, 40)
   expect tab.count(css(".prompt")) == 0

@@ -37,6 +37,21 @@ view Help(on.close) {
         "Once it all settles, he counts the sound fruit, and the rows that have a sound tomato in every place. Complete every row for two stars, and do it in par for three. If the basket runs out first, you earn one if sound fruit and complete rows add up to more than they did at the start, and no more bruised tomatoes are on show than you found."
       </li>
     </ul>
+    <h3>"Displays of your own"</h3>
+    <ul>
+      <li>
+        <b>"Build. "</b>
+        "Build a display opens your draft, of three to six rows. Pick some fruit, or a gap, and press where it should go. Or go to a place with Tab or the arrows, and press F, O, S or V for firm, ordinary, soft or very soft, X for bruised, or G for a gap."
+      </li>
+      <li>
+        <b>"Try it, and keep it. "</b>
+        "It needs a title, two tomatoes beneath each one above the bottom row, and something to mend. The basket holds up to six, and needs one for each bruised tomato or gap. Mend it in a trial, and Keep it puts it under Your displays, with your throws as its par and its hints."
+      </li>
+      <li>
+        <b>"Pass it round. "</b>
+        "Copy link gives an address that puts it on a friend's shelf. Its stars are its own, and don't count towards the 36. Edit a copy makes it your draft, and Remove drops it with its stars."
+      </li>
+    </ul>
     <details><summary>"Keys"</summary><shortcuts.Sheet commands={keys.commands}/></details>
     <footer><button class="primary" on.click={on.close()}>"Got it"</button></footer>
   </dialog.Dialog>
