@@ -137,9 +137,10 @@ pub fn Display.flaw(self) -> Flaw? {
     == (is_titled and stands and 1 <= faults <= @basket.small + @basket.medium + @basket.large)
 
   if unicode.trim(@title).is_empty() { return :untitled }
-  for row in 0..@rows.size - 1 {
-    for column, filling in @rows[row] {
-      if filling != :gap and @rows[row + 1][column..column + 2].has(:gap) { return :unsupported }
+  for row in 1..@rows.size {
+    for column in 0..row {
+      is_over_gap = @rows[row][column] == :gap or @rows[row][column + 1] == :gap
+      if is_over_gap and @rows[row - 1][column] != :gap { return :unsupported }
     }
   }
 

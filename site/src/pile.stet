@@ -60,6 +60,12 @@ pub fn Pile.new(stand: Stand, stock: [Stock]) -> Pile {
     body.whereabouts == if stock[id].place is none { :in_basket } else { :in_play }
   }
 
+  claim every id, it in stock {
+    if it.place is some(place) {
+      identical(result.bodies[id].position, stand.center_of(place))
+    }
+  }
+
   claim result.basket_size() == stock.count(it => it.place is none)
 
   tomatoes = stock.map(it => Tomato(it.identity))

@@ -39,7 +39,12 @@ pub view ResultCard(stars: Stars) {
     if stars < 2 {
       <button class="primary" autofocus on.click={game.start_again()}>"Try again"</button>
     } else if game.is_trial {
-      <button class="primary" autofocus disabled={game.is_shelf_loading} on.click={game.keep_trial()}>
+      <button
+        class="primary"
+        autofocus
+        disabled={game.is_shelf_loading}
+        on.click={game.keep_trial()}
+      >
         "Keep it"
       </button>
     } else if game.showing is :one_of_twelve(index) {

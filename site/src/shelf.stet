@@ -29,8 +29,14 @@ pub fn key_of(display: Display) -> Text { json.encode(display) }
 
 // Two displays have the same key exactly when title, places and basket all match.
 pub proof fn keys_tell_displays_apart(a: Display, b: Display) {
-  claim (key_of(a) == key_of(b))
-    == (a.title == b.title and a.rows == b.rows and a.basket == b.basket)
+  claim if key_of(a) == key_of(b) {
+    json.try_decode<Display>(key_of(a)) == a
+      and a.title == b.title
+      and a.rows == b.rows
+      and a.basket == b.basket
+  }
+
+  claim if a == b { key_of(a) == key_of(b) }
 }
 
 pub fn Shelved.level(self) -> Level { @display.level(advice, @solution) }

@@ -35,7 +35,13 @@ pub fn Stand.ridge(self, index: Int) -> Vector {
   Vector { x: F64(index) * column_width - @half_width(), y: ridge_height - ridge_radius }
 }
 
+pub spec fn Stand.has(self, place: Place) -> Bool {
+  0 <= place.row and 0 <= place.column < @rows - place.row
+}
+
 pub fn Stand.places(self) -> List<Place> {
+  claim every place: Place { result.has(place) == @has(place) }
+
   var places = List<Place>()
   for row in 0..@rows {
     for column in 0..@rows - row { places.push(Place { row, column }) }
