@@ -100,3 +100,22 @@ test "the hints mend a link's six rows, and in a window 820 wide the card covers
   expect shelf_shown(tab) == [("Big", 3)]
   expect not tab.bounding_box(css(".result")).overlaps(room_for_fruit(tab, 6))
 }
+
+test "the largest link opens, fits a phone, and is copied as it came" {
+  set_time_limit(2m)
+  title = "🍅".repeat(30)
+  link =
+    big_link.replace("throws=", "throws=m105.100-l105.100-").replace("Big", title.percent_encode())
+  tab = open_game(link)
+  tab.resize(360, 700)
+  expect heading(tab) == title and throws_shown(tab) == "0 (par 6)"
+  expect not tab.overflows_horizontally(css("html"))
+  expect copy_link(tab) == link
+}
+
+test "a refused link leaves a display that's shelved as it was" {
+  tab = open_game(soft_spot_link)
+  visit(tab, soft_spot_link.replace("l18.35-", ""))
+  expect tab.is_visible(complaint) and heading(tab) == "1. Top of the Heap"
+  expect copy_link(tab, "Copy link to Soft Spot") == soft_spot_link
+}

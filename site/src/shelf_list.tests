@@ -164,3 +164,11 @@ test "on a phone, a touch changes each of a copy's 21 places, and no other" {
     expect frame.y <= box.y and box.y + box.height <= frame.y + frame.height
   }
 }
+
+test "random clicks and keys break nothing on the shelf, in the draft or in a trial" {
+  set_time_limit(3m)
+  tab = open_game(soft_spot_link)
+  steps: List<Str> = each([], ["Edit a copy of Soft Spot"], ["Edit a copy of Soft Spot", "Try it"])
+  for step in steps { tab.click(step) }
+  tab.run_random_steps(60)
+}
