@@ -139,6 +139,12 @@ pub fn visit(tab: BrowserTab, address: Str) {
   wait(100ms)
 }
 
+pub fn reload(tab: BrowserTab) {
+  tab.reload()
+  tab.set_frame_rate(10)
+  wait(100ms)
+}
+
 // Presses a Copy link, and returns what it shows and copies, without the site's name.
 pub fn copy_link(tab: BrowserTab, button: Str = "Copy link") -> Text {
   tab.click(button)

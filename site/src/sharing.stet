@@ -4,9 +4,12 @@ import icons { Icon }
 import router
 import widgets/dialog
 import widgets/toasts
-import ./game
+import ./game { Showing }
 import ./link { Link, is_meant_as_link }
 import ./shelf { Shelved }
+
+// The display that the address holds, if any.
+var linked: Showing? = none
 
 task open_link {
   run while not game.is_shelf_loading
@@ -14,11 +17,18 @@ task open_link {
   query = Text(router.url.cut('#').0.cut('?').1 else "")
   if not is_meant_as_link(query) { return }
   if Link.read(query) is some(sent) and game.shelve_and_open(sent.display, sent.throws) {
-    // Left in the address, it would show the solution, and undo a removal at the next reload.
-    router.replace("/")
+    @linked = game.showing
   } else {
     toasts.show("That link doesn't hold a display that can be mended.", kind: :error, duration: 0s)
   }
+}
+
+// Left in the address, a link would take over the next reload, and even undo a removal.
+task drop_link_on_leaving {
+  run while @linked is not none and @linked != game.showing
+
+  router.replace("/")
+  @linked = none
 }
 
 pub view CopyLinkButton(entry: Shelved, ...button) {

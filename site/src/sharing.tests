@@ -1,7 +1,7 @@
 import test_tabs { BrowserTab, css, wait }
 import ./helpers {
-  aim_shown, big_link, card, copy_link, heading, open_game, room_for_fruit, score, shelf_shown,
-  soft_spot_link, stars_in, throw_as_hinted, throw_each, throws_shown, visit,
+  aim_shown, big_link, card, copy_link, heading, open_game, reload, room_for_fruit, score,
+  shelf_shown, soft_spot_link, stars_in, throw_as_hinted, throw_each, throws_shown, visit,
 }
 
 with test_tabs
@@ -13,16 +13,25 @@ test "a link opens a fresh round, whose best stars are kept apart from the twelv
   tab = open_game(soft_spot_link)
   expect shelf_shown(tab) == [("Soft Spot", 0)] and heading(tab) == "Soft Spot"
   expect score(tab) == ["4 of 6", "1 of 3", "1 on show", "0 (par 2)"]
-  expect aim_shown(tab) == ["18", "40"] and tab.address() == "/"
+  expect aim_shown(tab) == ["18", "40"]
   for _ in 0..2 { throw_as_hinted(tab) }
   expect stars_in(tab, ".result") == 3
-  visit(tab, "/")
+  reload(tab)
   expect shelf_shown(tab) == [("Soft Spot", 3)] and stars_in(tab, ".levels") == 0
 
-  tab.click(css(".shelf .open"))
   tab.click("Start again")
   throw_each(tab, [(:large, 18, 60), (:small, 34, 25)])
   expect stars_in(tab, ".result") == 1 and shelf_shown(tab) == [("Soft Spot", 3)]
+}
+
+test "a link stays in the address only until the player leaves its display" {
+  tab = open_game(soft_spot_link)
+  tab.click("Start again")
+  expect tab.address() == soft_spot_link
+  tab.click(each("Display 2: The Far End", "Build a display"))
+  expect tab.address() == "/"
+  reload(tab)
+  expect heading(tab) == "1. Top of the Heap"
 }
 
 test "a link to a display that's shelved keeps its stars, and can only shorten its par" {
