@@ -108,8 +108,8 @@ These must always hold:
 - Its stars are its own, whatever its title. They never count towards the 36, or change where the
   game resumes.
 - Two displays are the same when title, places and basket all match. Shelving one again adds no
-  second. It keeps its stars and position, and takes the new solution only if that's shorter. A round
-  that's under way in another tab keeps the par that it began with.
+  second. It keeps its stars and position, and takes the new solution only if that's shorter. A
+  round that's under way in another tab keeps the par that it began with.
 - Edit a copy makes it the draft, in place of the one that was there, and leaves the shelved one
   alone.
 - Remove asks first, and drops it with its stars. In any tab where it was open, the game goes to
@@ -121,11 +121,12 @@ Copy link shows and copies the page's address with the whole shelved display in 
 
     ?rows=g-vx-ooo&basket=sl&throws=l18.35-s34.25&title=Soft%20Spot
 
-- Rows go from the top down: f, o, s, v, x for bruised, and g for a gap. Sizes are s, m and l, in any
-  order in the basket. A throw is size, height and strength. Other parameters are ignored, and so is
-  a second one of the same name.
-- Opening a link shelves its display and starts a fresh round, without showing the solution. The link
-  then leaves the address bar, so a reload can't bring back a display that has been removed.
+- Rows go from the top down: f, o, s, v, x for bruised, and g for a gap. Sizes are s, m and l, in
+  any order in the basket. A throw is size, height and strength. Other parameters are ignored, and
+  so is a second one of the same name.
+- Opening a link shelves its display and starts a fresh round, without showing the solution. The
+  link stays in the address while that display is open, so a reload opens it again. It goes once the
+  player leaves the display, so a reload doesn't bring back one that has been removed.
 - The display must pass the rules for building. Every throw must be one that a player could make at
   that point, and the last must mend it. Otherwise, or if only some of the four parts are there,
   nothing saved changes, and the game opens as usual and says "That link doesn't hold a display that
@@ -184,30 +185,55 @@ Copy link shows and copies the page's address with the whole shelved display in 
   tomatoes that feel more than their own firmness, once each and in the order above. Following the
   throw to find those contacts, and putting the warning into words and color, is only tested.
 
+**Displays of your own**
+
+- Filling a place in a draft changes no other, and rows come and go only at the bottom. The limits
+  on its rows, basket and title are in its type, and are checked at run time.
+- A draft is refused exactly as the rules above say, for the first reason that applies.
+- A display is stacked with the fruit that each place was given, at that place's center, and nothing
+  else on the tray. That it stays there as it settles is only tested. From then on it's a round like
+  any other, so all of the above holds for it.
+- That a display can be mended is checked on every call. Shelving plays the round by its hints, with
+  no aim higher than a player's, and accepts exactly when the display passes the rules for building
+  and that round earns three stars. That good throws get through the check is only tested. It isn't
+  repeated when the shelf is read back, so a solution that's edited in the browser's storage is
+  trusted.
+- A new display comes last, with no stars. One that's there keeps its stars and position, and takes
+  a solution only if that's shorter. Recording a result keeps the better stars, and changes nothing
+  else. The list has each display once, oldest first.
+- Two displays are saved under the same key exactly when title, places and basket all match. That
+  the page saves each result under the right key, and none for a trial, is only tested.
+- The page only removes a display after a yes. That rests on Stet's experimental model of a page.
+
 The proofs are about calls that return. Indexes, and the way that a level is written, are checked at
-run time. Nothing that the page shows is proved.
+run time. Nothing that the page shows is proved, and nor is how a link is written or read.
 
 ## What's only tested
 
 - The physics: pyramids stand, the tray carries their exact weight, and a blow keeps its momentum.
   Random throws settle, and no tomato jumps from one spot to another. The contacts with the stand
   and the wall match a plain model, all over a stand for three rows.
-- A verdict stands, and nothing stirs, if time runs on for ten more seconds. That's tried on every
-  display and its solution, on random throws, and on throws that balance one tomato on another. A
+- A verdict stands, and nothing stirs, if time runs on for ten more seconds. That's tried on each of
+  the twelve and its solution, on random throws, and on throws that balance one tomato on another. A
   balance so fine that it creeps slower than the settling limit would still be judged too soon. None
   was found in a sweep of every first throw, and of 280,000 throws in random rounds.
-- Each display is set out as it's written, with the right sizes and firmnesses.
-- Every display can be mended in par, even if each throw is a step off in height or in strength.
-  All twelve are also played through in the browser.
+- Each of the twelve is set out as it's written, with the right sizes and firmnesses.
+- All 617 shapes that can be built stand as they were built, with nothing bruised by its own weight.
+- A link reads back as it was written, on random displays and titles, and a badly written one is
+  refused. The shelf accepts the same throws as a plain model does.
+- Each of the twelve can be mended in par, even if each throw is a step off in height or in
+  strength. All twelve are also played through in the browser.
 - The forecast agrees with the real throw. It has every contact of the first 40 ms, and no later
   one. A tomato that's hit and bruised in the first blow was warned of, and one that's warned of is
-  sound before the throw and bruised after it. That's tried at full strength for every size, height
-  and display, on gentle throws, and on random rounds.
+  sound before the throw and bruised after it. That's tried at full strength for every size and
+  height on each of the twelve, on gentle throws, and on random rounds.
 - A replay ends just as its throw did, on random throws and at random frame rates.
 - Every figure on a tomato's tag is in the roll call too, where a keyboard can reach it.
 - The page: the score, cards, remarks, tags and roll call are read back, and so are sample pixels of
   the fruit, the lines and the aim. Other tests cover interrupted pulls, a second finger, held keys,
   two tabs, reloads and a phone's screen.
+- Building, trials, the shelf and links are played in the browser, by pointer, touch and keyboard.
+  The card is measured against the widest display in 18 sizes of window.
 
 The sounds are played in the tests, but nobody has listened to them.
 
@@ -219,14 +245,18 @@ It's all in site/src.
 |-|-|
 | tomato, pile, judge, round, progress | The rules, and their claims |
 | stand, physics, aim, forecast, playback | The simulation, in fixed steps |
-| level, levels | The displays and their solutions |
-| game, grip, keys, replay, effects, sound | The page's state and input |
-| app, stage, controls, results, inspector, help | The views |
+| filling, level, levels | The displays and their solutions |
+| display, shelf, link | The rules for building, shelving and sending one |
+| game, draft, sharing, grip, keys, replay, effects, sound | The page's state and input |
+| app, stage, controls, results, inspector, help, builder, shelf_list | The views |
 | art/ | The drawing |
 
-The page uses Stet's look, icons, dialog, shortcuts and data_table. It leaves out these parts:
+The page uses Stet's look, icons, dialog, toasts, shortcuts and data_table. It leaves out these
+parts:
 
 - tooltips, which attach to elements, while the tomatoes are drawn on a canvas
-- toasts, since the grocer's remark has to stay up while you aim the next throw
+- toasts for the grocer's remark, which has to stay up while you aim the next throw
+- data_table for the shelf, which is a list of buttons in one fixed order
+- list_keys, which moves along one axis, while a pyramid's places have two
 - extra/gestures, which pans and zooms, while a pull needs one pointer's own position
 - extra/undo, because of the first rule
