@@ -83,7 +83,7 @@ canvas.held { cursor: grabbing }
   pointer-events: none;
 }
 
-.help { width: 36rem }
+.help { width: 46rem }
 .help li { margin-block: 0.4rem }
 .help h2 { outline: none }
 .sharing { width: 36rem }
