@@ -26,7 +26,8 @@ Hint lines up a throw that works, and Slow replay shows the last one again.
 Build a display opens your draft. Pick a kind of fruit, or a gap, and press the places that should
 have it. From the keyboard, Tab or the arrows go to a place, and F, O, S, V, X or G fills it. Try it
 starts a trial, and if you mend the display, Keep it puts it under Your displays. There, Copy link
-gives an address to send, Edit a copy makes it the draft, and Remove drops it.
+gives an address to send, Rename changes its title, Edit a copy makes it the draft, and Remove drops
+it.
 
 ## The rules
 
@@ -79,6 +80,8 @@ These must always hold:
 1. Every display on the shelf can be mended in par by following its hints, however it got there.
 2. A display is set out just as it was built, and keeps the rules on bruises, identity and judging.
 3. Nothing done with one display changes another's stars, and stars that are already saved stay.
+4. A renamed display is the same puzzle, with the same places, basket, par and hints.
+5. A rename that's cancelled or refused changes nothing.
 
 **Building**
 
@@ -114,6 +117,23 @@ These must always hold:
   alone.
 - Remove asks first, and drops it with its stars. In any tab where it was open, the game goes to
   where it would resume.
+
+**Renaming**
+
+- Rename asks for a shelved display's title, with the present one filled in. Save or Enter takes it.
+  Cancel, Escape or a click outside changes nothing. The twelve can't be renamed.
+- The title follows the rules for a draft's. Saving the one that it already has just closes the
+  question. A refusal leaves the question open, and is one of these:
+  1. "Give it a title."
+  2. "You already have this display under that title." Another on the shelf has that title, and the
+     same places and basket, so the two would become the same, and one would lose its stars and
+     position. Displays that differ in a place or in the basket may share a title.
+- It needs no trial, keeps its stars and position, and leaves the draft alone.
+- Every tab shows the new title at once, and Copy link and Edit a copy use it. A round that's under
+  way goes on, and its stars are saved. Its tomatoes keep their names, though the next round's may
+  differ, since a display's cast is picked by its title.
+- A link in the address takes the new title too, so a reload never brings the old one back. Opening
+  a link that was copied earlier shelves a display of its own, with the title that the link holds.
 
 **Links**
 
