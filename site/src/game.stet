@@ -10,7 +10,7 @@ import ./levels { levels }
 import ./playback
 import ./progress { Progress }
 import ./round { Round, Stars }
-import ./shelf { Shelf, Shelved, key_of, shelve }
+import ./shelf { Shelf, Shelved, key_for, shelve }
 import ./sound
 import ./tomato { Girth }
 import ./vector { Vector }
@@ -71,7 +71,7 @@ pub fn shelve_and_open(display: Display, throws: [Aim]) -> Bool {
   // Until it has been read, a display that's there would pass for a new one, and lose its stars.
   if @is_shelf_loading { panic("the shelf hasn't been read") }
   entry = shelve(@shelved, display, throws) else return false
-  key = key_of(display)
+  key = key_for(@shelved, display)
   save(key, entry)
   open(:shelved(key))
   true
