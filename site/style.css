@@ -86,6 +86,7 @@ canvas.held { cursor: grabbing }
 .help { width: 46rem }
 .help li { margin-block: 0.4rem }
 .help h2 { outline: none }
+.renaming { width: 26rem }
 .sharing { width: 36rem }
 .sharing h2 { overflow-wrap: anywhere }
 .sharing textarea { width: 100%; word-break: break-all }

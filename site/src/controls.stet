@@ -21,7 +21,7 @@ pub view Chalkboard() {
     <h2>
       if game.showing is :one_of_twelve(index) { "{index + 1}. " }
       if game.is_trial { "Trial: " }
-      {game.round.level.title}
+      {game.title}
     </h2>
     <dl>
       <Tally label="Sound fruit" count={@verdict?.sound} note="of {@stand.places().size}"/>

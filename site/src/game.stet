@@ -1,7 +1,7 @@
 // The state of the game, and everything that a player can do to it.
 import storage
 import ./aim { Aim, max_height }
-import ./display { Display }
+import ./display { Display, Title }
 import ./effects
 import ./forecast { Forecast, forecast }
 import ./frames
@@ -10,7 +10,7 @@ import ./levels { levels }
 import ./playback
 import ./progress { Progress }
 import ./round { Round, Stars }
-import ./shelf { Shelf, Shelved, key_for, shelve }
+import ./shelf { Shelf, Shelved, key_for, renamed, shelve }
 import ./sound
 import ./tomato { Girth }
 import ./vector { Vector }
@@ -32,6 +32,13 @@ pub var showing = @resuming
 pub var round = Round(level_for(@showing))
 
 pub live is_trial = @showing is :trial(_)
+
+// A shelved display can be renamed in the middle of its round.
+pub live title: Text = if @showing is :shelved(key) and @shelved.get(key) is some(entry) {
+  entry.display.title
+} else {
+  @round.level.title
+}
 
 // The aim outlasts a throw and a fresh start, so that a player can correct it a little at a time.
 pub var chosen_aim = Aim { girth: :medium, height: 18, strength: 40 }
@@ -86,6 +93,8 @@ pub fn keep_trial() {
 fn save(key: Str, entry: Shelved) {
   if @shelved.get(key) != entry { @saved_shelf.set(key, entry) }
 }
+
+pub fn rename(key: Str, typed: Title) { save(key, renamed(@shelved, key, typed)) }
 
 pub fn unshelve(key: Str) { @saved_shelf.remove(key) }
 

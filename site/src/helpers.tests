@@ -130,6 +130,8 @@ pub const soft_spot_solution: List<(Girth, Int, Int)> = [(:large, 18, 35), (:sma
 
 pub const soft_spot_link = "/?rows=g-vx-ooo&basket=sl&throws=l18.35-s34.25&title=Soft%20Spot"
 
+pub const heap_link = "/?rows=x-oo-ooo&basket=smml&throws=m32.60&title=Heap"
+
 pub const big_link =
   "/?rows=x-sx-ooo-osox-oosoo-fooofo&basket=ssmmll&throws=s82.70-l64.55-m33.75-s86.20&title=Big"
 

@@ -1,12 +1,14 @@
 // The list of the player's own displays.
+import browser
 import icons { Icon }
 import widgets/dialog
 import ./builder
+import ./display { Title, fit_title }
 import ./draft
 import ./game
 import ./results { StarRow }
 import ./sharing { CopyLinkButton }
-import ./shelf { Shelved, oldest_first }
+import ./shelf { Refusal, Shelved, oldest_first }
 
 pub view ShelfList() {
   <section class="shelf" aria-label="Your displays" tabindex="-1">
@@ -22,6 +24,7 @@ pub view ShelfList() {
 
 view ShelfRow(id: Str, entry: Shelved) {
   live title = entry.display.title
+  var is_renaming = false
 
   <li>
     <button
@@ -36,6 +39,9 @@ view ShelfRow(id: Str, entry: Shelved) {
       <StarRow stars={entry.stars}/>
     </button>
     <CopyLinkButton entry={entry} class="ghost" aria-label="Copy link to {@title}"/>
+    <button class="ghost" aria-label="Rename {@title}" on.click={@is_renaming = true}>
+      <Icon name={icons.tag}/>"Rename"
+    </button>
     <button
       class="ghost"
       aria-label="Edit a copy of {@title}"
@@ -49,8 +55,49 @@ view ShelfRow(id: Str, entry: Shelved) {
     <button class="ghost" aria-label="Remove {@title}" on.click={ask_to_remove(id, @title)}>
       <Icon name={icons.trash}/>"Remove"
     </button>
+    if @is_renaming { <RenameDialog id={id} title={@title} on.close={@is_renaming = false}/> }
   </li>
 }
+
+view RenameDialog(id: Str, title: Title, on.close) {
+  var typed: Title = title
+  var refusal: Refusal? = none
+
+  fn save() {
+    game.rename(id, @typed) catch why {
+      @refusal = why
+      return
+    }
+
+    on.close()
+  }
+
+  <dialog.Dialog class="renaming" aria-label="Rename this display" on.close={on.close()}>
+    <h2>"Rename this display"</h2>
+    <form on.submit={save()}>
+      <label>
+        "Title"
+        // The value is plain text, and not a Title, so that the handler hears one that's too long.
+        <input
+          autofocus
+          value="{@typed}"
+          on.mount={select_all(element)}
+          on.input={
+            @typed = fit_title(value)
+            @refusal = none
+          }
+        />
+      </label>
+      <p class="danger" role="alert">{@refusal?.message() else ""}</p>
+      <footer>
+        <button type="button" on.click={on.close()}>"Cancel"</button>
+        <button class="primary">"Save"</button>
+      </footer>
+    </form>
+  </dialog.Dialog>
+}
+
+fn select_all(field: HTMLInputElement) { field.select() }
 
 action ask_to_remove(id: Text, title: Text) {
   skip if running

@@ -1,0 +1,145 @@
+import test_tabs { BrowserTab, css, open_blank_tab, wait }
+import ./helpers {
+  aim_shown, copy_link, heading, heap_link, open_game, reload, score, shelf_shown, soft_spot_link,
+  stars_in, throw_as_hinted, throw_each, visit,
+}
+
+with test_tabs
+
+const first_display = "Display 1: Top of the Heap"
+const field = "dialog input"
+
+fn rename(tab: BrowserTab, from: Str, to: Str) {
+  tab.click("Rename {from}")
+  tab.type(css(field), to)
+  tab.click("Save")
+  wait(100ms)
+}
+
+fn is_asking(tab: BrowserTab) -> Bool { tab.is_visible("Rename this display") }
+fn refusal(tab: BrowserTab) -> Text { tab.texts(css("dialog [role=alert]")).join("") }
+
+test "a renamed display is the same puzzle, with its stars and position" {
+  set_time_limit(2m)
+  tab = open_game(soft_spot_link)
+  for _ in 0..2 { throw_as_hinted(tab) }
+  visit(tab, heap_link)
+  tab.click(first_display)
+  tab.click("Rename Soft Spot")
+  expect tab.value("Title") == "Soft Spot" and tab.is_focused("Title")
+  tab.type("Title", "  Gently Does It ")
+  tab.press("enter")
+  expect not is_asking(tab) and shelf_shown(tab) == [("Gently Does It", 3), ("Heap", 0)]
+  expect heading(tab) == "1. Top of the Heap" and tab.is_focused("Rename Gently Does It")
+  reload(tab)
+  expect shelf_shown(tab) == [("Gently Does It", 3), ("Heap", 0)] and stars_in(tab, ".levels") == 0
+
+  tab.click(css(".shelf li:first-child .open"))
+  expect score(tab) == ["4 of 6", "1 of 3", "1 on show", "0 (par 2)"]
+  tab.click("Hint")
+  expect aim_shown(tab) == ["18", "35"] and tab.attribute("Large, 1 left", "aria-pressed") == "true"
+  expect copy_link(tab) == "/?rows=g-vx-ooo&basket=sl&throws=l18.35-s34.25&title=Gently%20Does%20It"
+  tab.click("Build a display")
+  expect tab.value("Title") == ""
+  tab.click("Edit a copy of Gently Does It")
+  expect tab.value("Title") == "Gently Does It"
+  rename(tab, "Gently Does It", "Gentler")
+  expect tab.value("Title") == "Gently Does It" and shelf_shown(tab)[0] == ("Gentler", 3)
+}
+
+test "a rename that's refused, cancelled or the same changes nothing" {
+  tab = open_game(heap_link)
+  tab.click(first_display)
+  rename(tab, "Heap", "   ")
+  expect refusal(tab) == "Give it a title." and is_asking(tab) and shelf_shown(tab) == [("Heap", 0)]
+  tab.type("Title", "Tower")
+  expect refusal(tab) == ""
+  if each(true, false) { tab.press("escape") } else { tab.click("Cancel") }
+  expect not is_asking(tab) and shelf_shown(tab) == [("Heap", 0)]
+  tab.click("Rename Heap")
+  expect tab.value("Title") == "Heap"
+  tab.click("Save")
+  expect not is_asking(tab) and shelf_shown(tab) == [("Heap", 0)]
+  reload(tab)
+  expect shelf_shown(tab) == [("Heap", 0)]
+}
+
+test "a new title is cut off at 30, shown as plain text, and kept apart from the twelve's" {
+  tab = open_game(heap_link)
+  tab.click(first_display)
+  tab.click("Rename Heap")
+  for _ in 0..2 {
+    tab.type("Title", "A".repeat(31))
+    expect tab.value("Title") == "A".repeat(30)
+  }
+
+  tab.click("Save")
+  expect shelf_shown(tab) == [("A".repeat(30), 0)]
+  rename(tab, "A".repeat(30), "Fish & <b>Chips")
+  expect shelf_shown(tab) == [("Fish & <b>Chips", 0)]
+  expect copy_link(tab, "Copy link to Fish & <b>Chips").ends_with("title=Fish%20%26%20%3Cb%3EChips")
+  rename(tab, "Fish & <b>Chips", "Top of the Heap")
+  tab.click(css(".shelf .open"))
+  throw_each(tab, [(:medium, 32, 60)])
+  expect shelf_shown(tab) == [("Top of the Heap", 3)] and stars_in(tab, ".levels") == 0
+}
+
+test "a title can be shared with another puzzle, but not with the same one" {
+  tab = open_game(heap_link)
+  throw_as_hinted(tab)
+  for link in [soft_spot_link, heap_link.replace("Heap", "Twin"), "/"] { visit(tab, link) }
+  rename(tab, "Twin", " Heap")
+  expect refusal(tab) == "You already have this display under that title." and is_asking(tab)
+  expect shelf_shown(tab) == [("Heap", 3), ("Soft Spot", 0), ("Twin", 0)]
+  tab.type("Title", "Soft Spot")
+  tab.click("Save")
+  reload(tab)
+  expect shelf_shown(tab) == [("Heap", 3), ("Soft Spot", 0), ("Soft Spot", 0)]
+}
+
+test "a link that was copied earlier shelves a display of its own, and a later one doesn't" {
+  tab = open_game(soft_spot_link)
+  tab.click(first_display)
+  rename(tab, "Soft Spot", "Mine")
+  for (link, open) in [
+    (soft_spot_link, "Soft Spot"),
+    (soft_spot_link.replace("Soft%20Spot", "Mine"), "Mine"),
+  ] {
+    visit(tab, link)
+    expect shelf_shown(tab) == [("Mine", 0), ("Soft Spot", 0)] and heading(tab) == open
+    expect tab.texts(css(".shelf [aria-current=true] b")) == [open]
+  }
+}
+
+test "the question goes if another tab removes the display" {
+  (tab, other) = (open_game(heap_link), open_game())
+  tab.click("Rename Heap")
+  other.click("Remove Heap")
+  other.click("Remove")
+  wait(100ms)
+  expect not is_asking(tab) and shelf_shown(tab).is_empty()
+}
+
+test "on a phone, a display is renamed by touch, and each of its buttons is within reach" {
+  tab = open_blank_tab()
+  tab.add_touch_screen()
+  tab.resize(390, 844)
+  visit(tab, heap_link)
+  tab.tap(first_display)
+  tab.tap("Rename Heap")
+  tab.type("Title", "Tower")
+  tab.tap("Save")
+  expect shelf_shown(tab) == [("Tower", 0)] and not tab.overflows_horizontally(css("html"))
+  boxes = tab.bounding_boxes(css(".shelf button"))
+  expect boxes.size == 5 and boxes.all(box => box.x >= 0.0 and box.x + box.width <= 390.0)
+  expect boxes.all(box => boxes.count(other => other.overlaps(box)) == 1)
+  for button in ["Copy link to", "Rename", "Remove"] {
+    tab.tap("{button} Tower")
+    tab.tap(if button == "Copy link to" { "Close" } else { "Cancel" })
+  }
+
+  tab.tap(css(".shelf .open"))
+  expect heading(tab) == "Tower"
+  tab.tap("Edit a copy of Tower")
+  expect tab.value("Title") == "Tower"
+}
