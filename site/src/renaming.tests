@@ -1,7 +1,7 @@
 import test_tabs { BrowserTab, css, open_blank_tab, wait }
 import ./helpers {
   aim_shown, copy_link, heading, heap_link, open_game, reload, score, shelf_shown, soft_spot_link,
-  stars_in, throw_as_hinted, throw_each, visit,
+  stars_in, throw_as_hinted, throw_each, visit, wait_for_verdict,
 }
 
 with test_tabs
@@ -109,6 +109,66 @@ test "a link that was copied earlier shelves a display of its own, and a later o
     expect shelf_shown(tab) == [("Mine", 0), ("Soft Spot", 0)] and heading(tab) == open
     expect tab.texts(css(".shelf [aria-current=true] b")) == [open]
   }
+}
+
+const sore_spot_link = soft_spot_link.replace("Soft", "Sore")
+
+test "a round goes on while its display is renamed, key by key" {
+  set_time_limit(2m)
+  tab = open_game(soft_spot_link)
+  throw_each(tab, [(:large, 18, 35)])
+  tab.click("Rename Soft Spot")
+  for key in "shift+s o r e space shift+s p o t enter".words() { tab.press(key) }
+  expect heading(tab) == "Sore Spot"
+    and score(tab) == ["5 of 6", "2 of 3", "0 on show", "1 (par 2)"]
+  throw_each(tab, [(:small, 34, 25)])
+  expect stars_in(tab, ".result") == 3 and tab.address() == sore_spot_link
+  reload(tab)
+  expect shelf_shown(tab) == [("Sore Spot", 3)] and heading(tab) == "Sore Spot"
+}
+
+test "a round goes on while another tab renames its display" {
+  set_time_limit(2m)
+  (tab, other) = (open_game(soft_spot_link), open_game())
+  throw_each(tab, [(:large, 18, 35)])
+  rename(other, "Soft Spot", "Sore Spot")
+  expect heading(tab) == "Sore Spot" and score(tab)[3] == "1 (par 2)" and other.address() == "/"
+  throw_each(tab, [(:small, 34, 25)])
+  wait(100ms)
+  expect shelf_shown(tab) == [("Sore Spot", 3)] and shelf_shown(other) == [("Sore Spot", 3)]
+  reload(tab)
+  expect shelf_shown(tab) == [("Sore Spot", 3)] and heading(tab) == "Sore Spot"
+}
+
+test "a throw that's in the air earns its stars, whether it lands before Save or after" {
+  (tab, other) = (open_game(heap_link), open_game())
+  renamer = each(tab, other)
+  tab.click("Hint")
+  tab.click("Throw")
+  renamer.click("Rename Heap")
+  renamer.type("Title", "Tower")
+  if each(true, false) { wait_for_verdict(tab) } else { expect score(tab)[0] == "… of 6" }
+  renamer.press("enter")
+  wait_for_verdict(tab)
+  wait(100ms)
+  expect shelf_shown(tab) == [("Tower", 3)] and shelf_shown(other) == [("Tower", 3)]
+}
+
+test "the link in a hidden tab follows every rename, whatever is in the title" {
+  (tab, other) = (open_game("{heap_link}&from=chat"), open_game())
+  expect tab.address() == "{heap_link}&from=chat"
+  var before = "Heap"
+  for title in ["50% & a+b #1 / ../🍅?", "Heap", "Tower's \\ top"] {
+    tab.hide()
+    rename(other, before, title)
+    reload(tab)
+    expect shelf_shown(tab) == [(title, 0)] and heading(tab) == title
+    before = title
+  }
+
+  tab.show()
+  tab.click(first_display)
+  expect tab.address() == "/"
 }
 
 test "the question goes if another tab removes the display" {

@@ -8,15 +8,16 @@ import ./game { Showing }
 import ./link { Link, is_meant_as_link }
 import ./shelf { Shelved }
 
+live query = Text(router.url.cut('#').0.cut('?').1 else "")
+
 // The display that the address holds, if any.
 var linked: Showing? = none
 
 task open_link {
   run while not game.is_shelf_loading
 
-  query = Text(router.url.cut('#').0.cut('?').1 else "")
-  if not is_meant_as_link(query) { return }
-  if Link.read(query) is some(sent) and game.shelve_and_open(sent.display, sent.throws) {
+  if not is_meant_as_link(@query) { return }
+  if Link.read(@query) is some(sent) and game.shelve_and_open(sent.display, sent.throws) {
     @linked = game.showing
   } else {
     toasts.show("That link doesn't hold a display that can be mended.", kind: :error, duration: 0s)
@@ -31,6 +32,22 @@ task drop_link_on_leaving {
   @linked = none
 }
 
+// With its old title, a link would shelve that one again at the next reload.
+task retitle_link {
+  restart on game.title
+
+  if @linked is some(:shelved(key))
+      and @linked == game.showing
+      and game.shelved.get(key) is some(entry)
+      and Link.read(@query)?.display != entry.display {
+    router.replace(Href.on_this_site("/?{query_for(entry)}") else panic("it's a path"))
+  }
+}
+
+fn query_for(entry: Shelved) -> Text {
+  Link { display: entry.display, throws: entry.solution }.query()
+}
+
 pub view CopyLinkButton(entry: Shelved, ...button) {
   var shown: Text? = none
   var outcome = ""
@@ -38,8 +55,7 @@ pub view CopyLinkButton(entry: Shelved, ...button) {
   action copy_link() {
     restart if running
 
-    query = Link { display: entry.display, throws: entry.solution }.query()
-    address = "{window.origin}{window.location.pathname}?{query}"
+    address = "{window.origin}{window.location.pathname}?{query_for(entry)}"
     @shown = address
     @outcome = ""
     @outcome = if await Clipboard.write(address) {
