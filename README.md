@@ -132,8 +132,10 @@ These must always hold:
 - Every tab shows the new title at once, and Copy link and Edit a copy use it. A round that's under
   way goes on, and its stars are saved. Its tomatoes keep their names, though the next round's may
   differ, since a display's cast is picked by its title.
-- A link in the address takes the new title too, so a reload never brings the old one back. Opening
-  a link that was copied earlier shelves a display of its own, with the title that the link holds.
+- A link in the address takes the new title too, so a reload never brings the old one back. Nor does
+  a reload, Back or Forward in a tab that missed the rename, since each tab remembers which display
+  its links stood for. Opening a link that was copied earlier shelves a display of its own, with the
+  title that the link holds.
 
 **Links**
 

@@ -22,6 +22,7 @@ pub live total_stars = levels.sum(level => Int(@progress.stars_for(level.title))
 live saved_shelf = storage.records<Shelved>("shelf")
 pub live shelved: Shelf = @saved_shelf.all
 pub live is_shelf_loading = @saved_shelf.is_loading
+pub live is_shelf_saved = @saved_shelf.is_saved
 
 // What's on the stall.
 pub type Showing = one_of_twelve(index: Int) | shelved(key: Text) | draft | trial(Display)

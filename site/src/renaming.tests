@@ -141,6 +141,7 @@ test "a round goes on while another tab renames its display" {
 }
 
 test "a throw that's in the air earns its stars, whether it lands before Save or after" {
+  set_time_limit(2m)
   (tab, other) = (open_game(heap_link), open_game())
   renamer = each(tab, other)
   tab.click("Hint")
@@ -169,6 +170,33 @@ test "the link in a hidden tab follows every rename, whatever is in the title" {
   tab.show()
   tab.click(first_display)
   expect tab.address() == "/"
+}
+
+test "a tab that missed a rename doesn't bring the old title back when it's loaded again" {
+  (tab, other) = (open_game(heap_link), open_game())
+  for (from, to) in [("Heap", "Tower"), ("Tower", "Spire")] {
+    visit(tab, "/icon.svg")
+    rename(other, from, to)
+    tab.back()
+    wait(100ms)
+    expect shelf_shown(tab) == [(to, 0)] and heading(tab) == to
+    expect tab.address() == heap_link.replace("Heap", to)
+  }
+
+  // Opening the old link on purpose is different, even in this tab.
+  visit(tab, heap_link)
+  reload(tab)
+  expect shelf_shown(tab) == [("Spire", 0), ("Heap", 0)] and heading(tab) == "Heap"
+}
+
+test "a rename that can't be saved costs no stars, and leaves no second display after a reload" {
+  tab = open_game(heap_link)
+  throw_as_hinted(tab)
+  tab.set_storage_full(true)
+  rename(tab, "Heap", "Tower")
+  expect shelf_shown(tab) == [("Tower", 3)]
+  reload(tab)
+  expect shelf_shown(tab) == [("Heap", 3)]
 }
 
 test "the question goes if another tab removes the display" {

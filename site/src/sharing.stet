@@ -1,7 +1,9 @@
 // Sending a display as a link, and opening one that was sent.
 import browser
 import icons { Icon }
+import json { Json }
 import router
+import storage
 import widgets/dialog
 import widgets/toasts
 import ./game { Showing }
@@ -13,11 +15,27 @@ live query = Text(router.url.cut('#').0.cut('?').1 else "")
 // The display that the address holds, if any.
 var linked: Showing? = none
 
+// The shelf's key for each link that has been in this tab's address. A tab that's asleep, or away
+// on another page, misses a rename, and is loaded again with the old title in its address.
+data Seen { keys: Map<Text, Text> = Map() }
+Seen is Json
+
+live seen = storage.slot("links", Seen {}, area: :tab, shows_notice: false)
+
+// Whether the page was reloaded, or reached by Back or Forward.
+fn is_revisit() -> Bool {
+  loads = window.performance.get_entries_by_type("navigation")
+  loads.any(load => load.as<PerformanceNavigationTiming>()?.type is some(:reload | :back_forward))
+}
+
 task open_link {
   run while not game.is_shelf_loading
 
   if not is_meant_as_link(@query) { return }
-  if Link.read(@query) is some(sent) and game.shelve_and_open(sent.display, sent.throws) {
+  if is_revisit() and @seen.value.keys.get(@query) is some(key) and game.shelved.has(key) {
+    game.open(:shelved(key))
+    @linked = game.showing
+  } else if Link.read(@query) is some(sent) and game.shelve_and_open(sent.display, sent.throws) {
     @linked = game.showing
   } else {
     toasts.show("That link doesn't hold a display that can be mended.", kind: :error, duration: 0s)
@@ -32,15 +50,19 @@ task drop_link_on_leaving {
   @linked = none
 }
 
-// With its old title, a link would shelve that one again at the next reload.
-task retitle_link {
+// With its old title, a link would shelve that one again at the next reload. So would one with a
+// new title that hasn't been saved.
+task keep_link_current {
+  run while @linked == game.showing and game.is_shelf_saved
   restart on game.title
 
-  if @linked is some(:shelved(key))
-      and @linked == game.showing
-      and game.shelved.get(key) is some(entry)
-      and Link.read(@query)?.display != entry.display {
-    router.replace(Href.on_this_site("/?{query_for(entry)}") else panic("it's a path"))
+  :shelved(key) = game.showing else return
+  entry = game.shelved.get(key) else return
+  is_current = Link.read(@query)?.display == entry.display
+  current = if is_current { copy @query } else { query_for(entry) }
+  @seen.change(it => it.keys[current] = key)
+  if not is_current {
+    router.replace(Href.on_this_site("/?{current}") else panic("it's a path"))
   }
 }
 

@@ -55,7 +55,9 @@ view ShelfRow(id: Str, entry: Shelved) {
     <button class="ghost" aria-label="Remove {@title}" on.click={ask_to_remove(id, @title)}>
       <Icon name={icons.trash}/>"Remove"
     </button>
-    if @is_renaming { <RenameDialog id={id} title={@title} on.close={@is_renaming = false}/> }
+    if @is_renaming {
+      <RenameDialog id={id} title={@title} on.close={@is_renaming = false}/>
+    }
   </li>
 }
 
