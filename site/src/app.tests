@@ -169,7 +169,7 @@ test "a new player is shown what to do, until their first throw" {
   tab.click("How to play")
   expect tab.has_text(css("dialog"), "it never recovers")
   expect tab.has_text(css("dialog"), "no more bruised tomatoes are on show than you found")
-  for button in ["Build a display", "Keep it", "Copy link", "Edit a copy", "Remove"] {
+  for button in ["Build a display", "Keep it", "Copy link", "Rename", "Edit a copy", "Remove"] {
     expect tab.has_text(css("dialog"), button)
   }
 

@@ -49,7 +49,7 @@ view Help(on.close) {
       </li>
       <li>
         <b>"Pass it round. "</b>
-        "Copy link gives an address that puts it on a friend's shelf. Its stars are its own, and don't count towards the 36. Edit a copy makes it your draft, and Remove drops it with its stars."
+        "Copy link gives an address that puts it on a friend's shelf. Its stars are its own, and don't count towards the 36. Rename changes its title and keeps its stars, Edit a copy makes it your draft, and Remove drops it with its stars."
       </li>
     </ul>
     <details><summary>"Keys"</summary><shortcuts.Sheet commands={keys.commands}/></details>
