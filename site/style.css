@@ -255,9 +255,11 @@ canvas.held { cursor: grabbing }
   h1 { font-size: 1.25rem }
   .remark { min-height: 4.6rem; font-size: 1rem }
   .throwing { order: -1 }
+  .shelf .open { flex-basis: 100% }
 }
 
 /* A phone shows only the pyramid's part of the stall, so that each place is big enough to touch. */
 @media (max-width: 32rem) {
   .places { width: 190%; margin: -16% 0 -12% -62% }
+  .shelf li > button:not(.open) { flex-basis: 50%; justify-content: start }
 }
