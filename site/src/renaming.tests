@@ -1,7 +1,7 @@
 import test_tabs { BrowserTab, css, open_blank_tab, wait }
 import ./helpers {
-  aim_shown, copy_link, heading, heap_link, open_game, reload, score, shelf_shown, soft_spot_link,
-  stars_in, throw_as_hinted, throw_each, visit, wait_for_verdict,
+  aim_shown, big_link, copy_link, heading, heap_link, open_game, reload, score, shelf_shown,
+  soft_spot_link, stars_in, throw_as_hinted, throw_each, visit, wait_for_verdict,
 }
 
 with test_tabs
@@ -206,6 +206,29 @@ test "the question goes if another tab removes the display" {
   other.click("Remove")
   wait(100ms)
   expect not is_asking(tab) and shelf_shown(tab).is_empty()
+}
+
+test "a display that was saved before there was a Rename is found, and renamed in its place" {
+  display = `{"title":"Heap","rows":[["bruised"],["ordinary","ordinary"],["ordinary","ordinary","ordinary"]],"basket":{"small":1,"medium":2,"large":1}}`
+  rest = `"solution":[{"girth":"medium","height":32,"strength":60}],"stars":2,"position":0`
+  tab = open_game()
+  tab.store_file("shelf/{display}", "\{\"display\":{display},{rest}}".bytes)
+  visit(tab, heap_link)
+  expect shelf_shown(tab) == [("Heap", 2)]
+  rename(tab, "Heap", "Tower")
+  visit(tab, heap_link)
+  expect shelf_shown(tab) == [("Tower", 2), ("Heap", 0)]
+}
+
+test "the largest display takes the longest title, and still fits a phone" {
+  set_time_limit(2m)
+  link = big_link.replace("throws=", "throws=m105.100-l105.100-")
+  title = "🍅".repeat(30)
+  tab = open_game(link)
+  tab.resize(360, 700)
+  rename(tab, "Big", "{title}🍅")
+  expect heading(tab) == title and not tab.overflows_horizontally(css("html"))
+  expect tab.address() == link.replace("Big", title.percent_encode())
 }
 
 test "on a phone, a display is renamed by touch, and each of its buttons is within reach" {

@@ -168,7 +168,12 @@ test "on a phone, a touch changes each of a copy's 21 places, and no other" {
 test "random clicks and keys break nothing on the shelf, in the draft or in a trial" {
   set_time_limit(3m)
   tab = open_game(soft_spot_link)
-  steps: List<Str> = each([], ["Edit a copy of Soft Spot"], ["Edit a copy of Soft Spot", "Try it"])
+  steps: List<Str> = each(
+    [],
+    ["Rename Soft Spot"],
+    ["Edit a copy of Soft Spot"],
+    ["Edit a copy of Soft Spot", "Try it"],
+  )
   for step in steps { tab.click(step) }
   tab.run_random_steps(60)
 }
