@@ -45,6 +45,9 @@ pub proof fn keys_tell_displays_apart(a: Display, b: Display) {
 // The key that this display has on the shelf, or else a free one.
 pub fn key_for(shelf: Shelf, display: Display) -> Text {
   claim shelf.has(result) == any _, entry in shelf { entry.display == display }
+  claim shelf.has(result)
+    or shelf.has(first_choice_of_key(display))
+    or result == first_choice_of_key(display)
 
   // Shelving one display never saves over another, even one that once had its title.
   claim if shelf.get(result) is some(entry) { entry.display == display }
@@ -160,7 +163,7 @@ pub fn renamed(shelf: Shelf, key: Str, typed: Title) -> Shelved fails Refusal {
       and result.position == before.position
   }
 
-  // It never becomes the same as another, or one that a friend's shelf would refuse to build.
+  // It never becomes the same as another, and still passes the rules for building.
   claim if succeeds and result != before {
     every _, other in shelf { other.display != result.display }
   }
