@@ -136,6 +136,8 @@ These must always hold:
   a reload, Back or Forward in a tab that missed the rename, since each tab remembers which display
   its links stood for. Opening a link that was copied earlier shelves a display of its own, with the
   title that the link holds.
+- If two tabs change one display at the very same moment, as when one renames it just as the other
+  earns its stars, the later save wins.
 
 **Links**
 
@@ -223,8 +225,14 @@ Copy link shows and copies the page's address with the whole shelved display in 
 - A new display comes last, with no stars. One that's there keeps its stars and position, and takes
   a solution only if that's shorter. Recording a result keeps the better stars, and changes nothing
   else. The list has each display once, oldest first.
-- Two displays are saved under the same key exactly when title, places and basket all match. That
-  the page saves each result under the right key, and none for a trial, is only tested.
+- Shelving finds a display that's there exactly when title, places and basket all match, and never
+  saves over a different one, even one that once had its title. That the page saves each result
+  under the right key, and none for a trial, is only tested.
+- A rename is refused exactly when the title is blank, or would make the display the same as another
+  on the shelf. Otherwise it takes the title, less the spaces at its ends, and keeps its places,
+  basket, solution, stars and position. Which reason is given, and that the page saves nothing after
+  a refusal or Cancel, is only tested. So is that its hints still mend it, since a rename doesn't
+  play them again.
 - The page only removes a display after a yes. That rests on Stet's experimental model of a page.
 
 The proofs are about calls that return. Indexes, and the way that a level is written, are checked at
@@ -243,6 +251,8 @@ run time. Nothing that the page shows is proved, and nor is how a link is writte
 - All 617 shapes that can be built stand as they were built, with nothing bruised by its own weight.
 - A link reads back as it was written, on random displays and titles, and a badly written one is
   refused. The shelf accepts the same throws as a plain model does.
+- The shelf agrees with a plain list as displays are shelved, renamed and removed at random. One
+  display is played by its hints with each of the 40 casts, and ends just the same.
 - Each of the twelve can be mended in par, even if each throw is a step off in height or in
   strength. All twelve are also played through in the browser.
 - The forecast agrees with the real throw. It has every contact of the first 40 ms, and no later
@@ -254,8 +264,8 @@ run time. Nothing that the page shows is proved, and nor is how a link is writte
 - The page: the score, cards, remarks, tags and roll call are read back, and so are sample pixels of
   the fruit, the lines and the aim. Other tests cover interrupted pulls, a second finger, held keys,
   two tabs, reloads and a phone's screen.
-- Building, trials, the shelf and links are played in the browser, by pointer, touch and keyboard.
-  The card is measured against the widest display in 18 sizes of window.
+- Building, trials, the shelf, renaming and links are played in the browser, by pointer, touch and
+  keyboard. The card is measured against the widest display in 18 sizes of window.
 
 The sounds are played in the tests, but nobody has listened to them.
 
