@@ -158,85 +158,88 @@ Copy link shows and copies the page's address with the whole shelved display in 
 
 ## What's proved
 
+The proofs cover the rules, and not the page around them. So it's only tested that each button uses
+the right rule, that the page shows the answer, and that it saves the right thing for the right
+display and reads it back. Writing and reading a link is only tested too. No proof says that the
+game can't hang, or stop with an error.
+
 **Bruises**
 
 - In each step of time, a sound tomato becomes bruised exactly when one of its own contacts is more
-  than its own firmness. Nothing that's done to a round makes a bruised one sound.
-- Any two tomatoes in play that press on each other have a contact, with the force that Hertz's law
-  gives, and no other two do. That no pair is counted twice is only tested. So are the contacts with
-  the stand and the wall, and how forces move the fruit.
+  than its own firmness. Nothing that happens in a round makes a bruised one sound.
+- Two tomatoes in play have a contact exactly when they press on each other, and its force follows
+  Hertz's law for soft spheres. That no pair is counted twice is only tested. So are the contacts
+  with the stand and the wall, and how a throw and its forces move the fruit.
 
 **Identity**
 
-- Nothing that's done to a round adds a tomato, removes one from the roll, or changes its name, size
+- During a round, no tomato is added or dropped from the roll call, and none changes its name, size
   or firmness. None goes back to the basket, or comes back once it's gone.
-- Only a throw brings a tomato into play. Until then, and once it's gone, it isn't moved or knocked.
+- A tomato leaves the basket only by being thrown. While it's there, and once it's gone, it isn't
+  moved or knocked.
 - A tomato leaves play exactly when it's off the tray, and has dropped into the crate or slowed down
   on the counter. None vanishes from over the pyramid's base, or from high in the air. Just where
   the tray, the counter and the crate lie, and how slow is slow enough, is only tested.
 
 **Judging**
 
-- There's a verdict exactly when nothing has moved faster than the settling limit, left play or been
-  thrown for a quarter of a second. That a pile does settle, and then stays put, is only tested. So
-  is the settling of a display as it's set out, before the round begins.
-- The verdict's counts of sound and bruised fruit, and its complete rows, are exactly those of the
-  tomatoes in play. A display with a bruised one in play is never called mended.
+- The display is judged exactly when it has settled: for a quarter of a second, nothing has been
+  thrown, left play or moved faster than the limit in the rules above. That a display does settle,
+  and then stays put, is only tested. So is its first settling, before the round begins.
+- The counts of sound fruit, bruised fruit and complete rows are exactly those of the tomatoes in
+  play. A display with a bruised one in play is never called mended.
 - A tomato fills the place whose center is within half a row and half a column of it, give or take
   a thousandth of each, and no other. That a pyramid rests at those centers is only tested.
 
 **Rounds**
 
-- A round's throws and steps are the pile's own, so all of the above holds for the round that the
-  page plays. A throw is accepted exactly when the pile has settled, the round isn't over and that
-  size is in the basket. One that's refused changes nothing. The page can still replace a whole
-  round, as Start again does, and when it does that is only tested.
-- The size at hand is the one that was picked if there's one left, and otherwise one that is left,
-  if any is. That the page remembers the pick is only tested.
-- A slow replay is over exactly when its pile has settled. That it shows the same throw is only
-  tested.
+- A throw is accepted exactly when the display has settled, the round isn't over and that size is in
+  the basket. One that's refused changes nothing.
 - The count of throws is the number of tomatoes that have left the basket.
+- You throw the size that you picked if there's one left, and otherwise a size that is left. That
+  it's the largest is only tested.
 - A round ends, and earns its stars, exactly as the rules above say. One that ends with more bruised
-  tomatoes on show than it began with earns none. That its card says why is only tested.
-- Recording a result keeps the better of it and the level's best, and leaves other levels alone. The
-  level to resume at is the first that isn't mended, or the very first if they all are. That the page
-  records the stars that were earned, and reads them back, is only tested.
+  tomatoes on show than it began with earns none.
+- Each of the twelve keeps its best stars, and a result on one changes no other's. Play resumes at
+  the first that isn't mended, or at the very first if they all are.
+- A slow replay that's left to run ends exactly when its fruit has settled. That it shows the same
+  throw is only tested.
 
 **The forecast**
 
-- There's one exactly when the pile has settled and that size is in the basket.
-- Of the contacts found in the first blow, it gives the hardest, and warns of exactly the sound
-  tomatoes that feel more than their own firmness, once each and in the order above. Following the
-  throw to find those contacts, and putting the warning into words and color, is only tested.
+- A throw can be forecast exactly when the display has settled and that size is in the basket.
+- Of the contacts found in the first blow, it gives the hardest. It warns of exactly the sound
+  tomatoes that they hit harder than their own firmness, once each and in the order above. Finding
+  those contacts is only tested.
 
-**Displays of your own**
+**Building**
 
 - Filling a place in a draft changes no other, and rows come and go only at the bottom. The limits
-  on its rows, basket and title are in its type, and are checked at run time.
-- A draft is refused exactly as the rules above say, for the first reason that applies.
-- A display is stacked with the fruit that each place was given, at that place's center, and nothing
-  else on the tray. That it stays there as it settles is only tested. From then on it's a round like
-  any other, so all of the above holds for it.
-- That a display can be mended is checked on every call. Shelving plays the round by its hints, with
-  no aim higher than a player's, and accepts exactly when the display passes the rules for building
-  and that round earns three stars. That good throws get through the check is only tested. It isn't
-  repeated when the shelf is read back, so a solution that's edited in the browser's storage is
-  trusted.
-- A new display comes last, with no stars. One that's there keeps its stars and position, and takes
-  a solution only if that's shorter. Recording a result keeps the better stars, and changes nothing
-  else. The list has each display once, oldest first.
-- Shelving finds a display that's there exactly when title, places and basket all match, and never
-  saves over a different one, even one that once had its title. That the page saves each result
-  under the right key, and none for a trial, is only tested.
-- A rename is refused exactly when the title is blank, or would make the display the same as another
-  on the shelf. Otherwise it takes the title, less the spaces at its ends, and keeps its places,
-  basket, solution, stars and position. Which reason is given, and that the page saves nothing after
-  a refusal or Cancel, is only tested. So is that its hints still mend it, since a rename doesn't
-  play them again.
-- The page only removes a display after a yes. That rests on Stet's experimental model of a page.
+  on its rows, basket and title are checked while the game runs.
+- The rules for building refuse a draft exactly as above, for the first reason that applies.
+- A display is set out just as it was built. What's proved of that is that each tomato on the tray
+  starts at the center of a place, and that the basket holds the right number. Which fruit goes in
+  which place, and the sizes in the basket, are only tested. From then on it's a round like any
+  other, so all of the above holds for it.
 
-The proofs are about calls that return. Indexes, and the way that a level is written, are checked at
-run time. Nothing that the page shows is proved, and nor is how a link is written or read.
+**The shelf**
+
+- Every display on the shelf can be mended in par. That's checked each time one is shelved: the game
+  plays its solution, with no aim higher than a player's, and takes it only if it passes the rules
+  for building and earns three stars. That good solutions get through is only tested. The check
+  isn't repeated after a rename or a reload, so a solution that's edited in the browser's storage is
+  trusted.
+- Shelving takes two displays to be the same exactly when title, places and basket all match. One
+  that has been renamed goes by its new title.
+- A new display comes last, with no stars. One that's already there keeps its stars and position,
+  and takes the new solution only if that's shorter. The list has each display once, oldest first.
+- A result on a shelved display keeps its best stars, and changes nothing else about it.
+- A rename is refused exactly when the title is blank, or would make the display the same as another
+  on the shelf. Which reason is given is only tested. Otherwise it takes the title, less the spaces
+  at its ends, and keeps its places, basket, solution, stars and position.
+- Remove drops a display only after a yes. That rests on Stet's experimental model of a page. That
+  it drops the one that was asked about, and that nothing else drops a display or saves over one,
+  is only tested.
 
 ## What's only tested
 
