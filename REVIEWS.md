@@ -1,5 +1,73 @@
 # Reviews
 
+## 2027-01-09, again, at e051c0d
+
+Three bugs. The first loses stars, but needs a rare fault in the browser's storage. The last
+review's bug, further down, is still open. Heap is
+`?rows=x-oo-ooo&basket=smml&throws=m32.60&title=Heap`.
+
+### Bug 1: saved stars are lost if the shelf couldn't be read when a link opened
+
+- **Input.** Open Heap, earn three stars with Medium 32/60, and close the browser. Open Heap again
+  while the browser can't get at the site's database. I had another process lock the profile's
+  `IndexedDB/….leveldb/LOCK` for eight seconds. Once that's over, throw Small 5/5 and Medium 32/60,
+  which earn two stars. Then restart the browser.
+- **Right answer.** Heap has three stars. README.md says that "stars that are already saved stay"
+  must always hold, and that a display that's shelved again "keeps its stars and position".
+- **What it did.** Heap opened with no stars, under "Your changes couldn't be saved on this device."
+  That notice went when the round ended, and Heap had two stars, also after the restart.
+- If only the page's first `indexedDB.open` fails, which I did by script, then just reloading Heap
+  takes it from three stars to none, for good, with no throw and no message.
+- With the lock and no link, nothing is lost. But a shelf of two displays says "None yet. Build one
+  and keep it", with no warning, and still does after the lock has gone.
+
+### Bug 2: on a small phone that's held sideways, the picture stops the page from scrolling
+
+- **Input.** On a touch screen of 667 by 375, 780 by 360 or 800 by 360, press display 2. Swipe up
+  to reach the basket, since this display's hint is a Large.
+- **Right answer.** The player can get to the basket, Hint, Start again and the score, as they can
+  on a phone that's upright, or one of 844 by 390.
+- **What it did.** The picture is taller than the screen, and no control is in view. A swipe on the
+  picture scrolls nothing, and one behind the band throws a tomato, so four tries at scrolling there
+  ended the round with "What a mess". Only a swipe that starts in the 8 pixels at either edge of the
+  screen scrolls. The first screen is the same, once its heading has been scrolled away.
+
+### Bug 3: in high contrast, stars that weren't earned look the same as those that were
+
+- **Input.** Turn on forced colors, as Windows' contrast themes do (in Chromium's DevTools, emulate
+  `forced-colors: active`). In a fresh browser, open display 2, and throw all four at 5/5.
+- **Right answer.** The card and the twelve's buttons show that no star has been earned.
+- **What it did.** The card has three solid stars over "What a mess". Each of the twelve but the
+  open one has three solid stars too, so there's no telling which have been mended.
+- The label of whatever is picked can't be read either. "Large ×2" is black on near black in the
+  dark theme, and the draft's "Bruised" is white on white in the light one.
+
+### For the owner to decide
+
+- **Should Slow replay and Next display bring the picture into view?** On a phone of 390 by 664, the
+  picture is wholly off the screen by the time Slow replay is on it, and the replay starts unseen.
+  The twelve's buttons and Try it do scroll to the picture.
+
+### Too small to count
+
+- If the browser's graphics process restarts, the picture is blank until the next change of aim.
+- After Enter on Throw, the button loses the focus, and Tab goes on to Start again.
+
+### What was tried
+
+- **The released page, in Chromium.** Phones were emulated, and no other browser was tried. Dark
+  mode, a processor six times slower, plain HTTP, blocked cookies, and site data cleared during a
+  round. A worse result in a tab that was frozen, or away, while another earned three stars. Keys
+  with a slider in focus, in capitals and with Ctrl, a right click or R during a pull, a round that
+  ends behind How to play, and the highest aims through a draft and a trial.
+- **How long a player waits,** since a blow is shown in slow motion. About 580,000 throws, in a
+  scratch copy of the physics whose counts matched the page's on the throws that I compared. A third
+  were in a search for the heaviest and most crooked stacks. The longest took 12 seconds on the
+  screen, and no stack's own weight came near to passing for a blow.
+- **Crooked stacks.** That search found tomatoes that rest in no place, two in one place, and 21
+  sound of 21 with a row still open. I played two such rounds in the page, and each verdict matched
+  the picture and the rules.
+
 ## 2027-01-09, at e52998f
 
 One bug, which loses no data. Heap is `?rows=x-oo-ooo&basket=smml&throws=m32.60&title=Heap`.
