@@ -2,8 +2,8 @@ import test_tabs { BrowserTab, css, open_blank_tab, wait }
 import ./filling
 import ./helpers {
   big_link, build, card, draft_basket, draft_rows, pixel_of, visit, wait_for_verdict, copy_link,
-  soft_spot_link, heading, open_game, score, shelf_shown, soft_spot_solution, stars_in, throw,
-  throw_as_hinted, throw_each, try_soft_spot,
+  soft_spot_link, heading, heap_link, open_game, score, shelf_shown, soft_spot_solution, stars_in,
+  throw, throw_as_hinted, throw_each, try_soft_spot,
 }
 import ./stand { Stand }
 
@@ -176,4 +176,16 @@ test "random clicks and keys break nothing on the shelf, in the draft or in a tr
   )
   for step in steps { tab.click(step) }
   tab.run_random_steps(60)
+}
+
+test "a saved display that this version can't read is left as it is" {
+  display = `{"title":"Heap","rows":[["bruised"],["ordinary","ordinary"],["ordinary","ordinary","ordinary"]],"basket":{"small":1,"medium":2,"large":1}}`
+  saved = `{"stars":3,"from":"a later version"}`
+  tab = open_game()
+  tab.store_file("shelf/{display}", saved.bytes)
+  visit(tab, heap_link)
+  throw_as_hinted(tab)
+  wait(100ms)
+  expect stars_in(tab, ".result") == 3 and tab.stored_file("shelf/{display}")?.text() == saved
+  expect tab.texts(css(".shelf p")) == ["Your displays couldn't be read. Reload to try again."]
 }

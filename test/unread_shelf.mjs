@@ -1,0 +1,96 @@
+#!/usr/bin/env node
+// What the page does when the browser won't let it read the shelf.
+import { deepEqual } from "node:assert/strict"
+import { heap, runTests } from "./support/chromium.mjs"
+
+const unread = "Your displays couldn't be read. Reload to try again."
+
+// The page's first try at opening its database fails, and later ones work.
+function badLoad() {
+  IDBFactory.prototype.open = new Proxy(IDBFactory.prototype.open, {
+    apply(open) {
+      IDBFactory.prototype.open = open
+      throw new DOMException("The database is locked.", "UnknownError")
+    },
+  })
+}
+
+const shelf = tab => tab.run(() => [...document.querySelectorAll(".shelf .open")].map(
+  row => [row.querySelector("b").textContent, row.querySelectorAll(".earned").length],
+))
+
+async function expectOpen(tab, title, par) {
+  deepEqual(await tab.texts(".chalkboard h2"), [title])
+  deepEqual((await tab.texts(".chalkboard dd"))[3], `0 (par ${par})`)
+}
+
+async function withThreeStars(openTab) {
+  const tab = await openTab()
+  await tab.visit(heap)
+  await tab.throwEach("Medium 32/60")
+  deepEqual(await shelf(tab), [["Heap", 3]])
+  return tab
+}
+
+async function rename(tab, from, to) {
+  await tab.click(`Rename ${from}`)
+  await tab.type("dialog input", to)
+  await tab.click("Save")
+  await tab.settle()
+}
+
+await runTests({
+  async "a link still plays after a bad load, and its display keeps its stars"(openTab) {
+    const tab = await withThreeStars(openTab)
+    await tab.reload(badLoad)
+    await expectOpen(tab, "Heap", 1)
+    const said = await tab.texts(".shelf p")
+    await tab.throwEach("Small 5/5", "Medium 32/60")
+    deepEqual(await tab.texts(".result h2"), ["Good as new"])
+    await tab.reload()
+    await expectOpen(tab, "Heap", 1)
+    deepEqual(await shelf(tab), [["Heap", 3]])
+    deepEqual(said, [unread])
+  },
+
+  async "Keep it, after a bad load, costs a display neither its stars nor its par"(openTab) {
+    const tab = await withThreeStars(openTab)
+    await tab.click("Edit a copy")
+    await tab.visit("/", badLoad)
+    const said = await tab.texts(".shelf p")
+    await tab.click("Build a display")
+    await tab.click("Try it")
+    await tab.throwEach("Small 5/5", "Medium 32/60")
+    await tab.click("Keep it")
+    await tab.settle()
+    await tab.visit("/")
+    deepEqual(await shelf(tab), [["Heap", 3]])
+    await tab.click("Heap")
+    await expectOpen(tab, "Heap", 1)
+    deepEqual(said, [unread])
+  },
+
+  async "an old link, after a bad load, doesn't undo a rename"(openTab) {
+    const tab = await withThreeStars(openTab)
+    await rename(tab, "Heap", "Tower")
+    await tab.visit(heap, badLoad)
+    await tab.visit("/")
+    deepEqual(await shelf(tab), [["Tower", 3]])
+  },
+
+  async "a tab that couldn't read another's stars doesn't save worse ones over them"(openTab) {
+    const [tab, other] = [await openTab(), await openTab()]
+    for (const each of [tab, other]) await each.visit(heap)
+    await tab.run(() => {
+      IDBObjectStore.prototype.get = IDBObjectStore.prototype.getAll = () => {
+        throw new DOMException("The disk couldn't be read.", "UnknownError")
+      }
+    })
+    await other.throwEach("Medium 32/60")
+    await tab.throwEach("Small 5/5", "Medium 32/60")
+    const said = await tab.texts(".shelf p")
+    await tab.reload()
+    deepEqual(await shelf(tab), [["Heap", 3]])
+    deepEqual(said, [unread])
+  },
+})
