@@ -1,7 +1,7 @@
 #!/usr/bin/env node
 // What the page does when the browser won't let it read the shelf.
 import { deepEqual } from "node:assert/strict"
-import { heap, runTests } from "./support/chromium.mjs"
+import { heap, runTests, softSpot } from "./support/chromium.mjs"
 
 const unread = "Your displays couldn't be read. Reload to try again."
 
@@ -13,6 +13,27 @@ function badLoad() {
       throw new DOMException("The database is locked.", "UnknownError")
     },
   })
+}
+
+// Every try fails, and the page only hears of it later.
+function lockedLoad() {
+  IDBFactory.prototype.open = new Proxy(IDBFactory.prototype.open, {
+    apply(open, factory) {
+      const request = open.call(factory, "locked")
+      request.addEventListener("upgradeneeded", event => {
+        event.stopImmediatePropagation()
+        request.transaction.abort()
+      })
+      return request
+    },
+  })
+}
+
+// The database opens and can be written to, but can't be read.
+function blindLoad() {
+  IDBObjectStore.prototype.get = IDBObjectStore.prototype.getAll = () => {
+    throw new DOMException("The disk couldn't be read.", "UnknownError")
+  }
 }
 
 const shelf = tab => tab.run(() => [...document.querySelectorAll(".shelf .open")].map(
@@ -81,16 +102,32 @@ await runTests({
   async "a tab that couldn't read another's stars doesn't save worse ones over them"(openTab) {
     const [tab, other] = [await openTab(), await openTab()]
     for (const each of [tab, other]) await each.visit(heap)
-    await tab.run(() => {
-      IDBObjectStore.prototype.get = IDBObjectStore.prototype.getAll = () => {
-        throw new DOMException("The disk couldn't be read.", "UnknownError")
-      }
-    })
+    await tab.run(blindLoad)
     await other.throwEach("Medium 32/60")
     await tab.throwEach("Small 5/5", "Medium 32/60")
     const said = await tab.texts(".shelf p")
     await tab.reload()
     deepEqual(await shelf(tab), [["Heap", 3]])
     deepEqual(said, [unread])
+  },
+
+  async "however a read fails, and whichever link is played, the shelf stays as it was"(openTab) {
+    const tab = await withThreeStars(openTab)
+    await tab.visit(softSpot)
+    await tab.visit(heap.replace("Heap", "Twin"))
+    await rename(tab, "Twin", "Tower")
+    const links = [heap.replace("m32", "s5.5-m32"), heap.replace("Heap", "Twin"), heap.replace("Heap", "New")]
+    for (const fault of [badLoad, lockedLoad, blindLoad]) {
+      for (const link of links) {
+        await tab.visit(link, fault)
+        await tab.throwEach("Medium 32/60")
+        deepEqual(await tab.texts(".result h2"), ["A perfect swap!"])
+      }
+
+      await tab.visit("/")
+      deepEqual(await shelf(tab), [["Heap", 3], ["Soft Spot", 0], ["Tower", 0]])
+      await tab.click("Heap")
+      await expectOpen(tab, "Heap", 1)
+    }
   },
 })

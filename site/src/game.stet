@@ -92,6 +92,10 @@ pub fn keep_trial() {
 
 // Saving an entry that hasn't changed could undo what another tab has just done to it.
 fn save(key: Str, entry: Shelved) {
+  // Nothing is ever saved over what hasn't been read.
+  proved require not @saved_shelf.is_loading and not @saved_shelf.is_unavailable
+  proved require not @saved_shelf.unreadable.has(key)
+
   if @shelved.get(key) != entry { @saved_shelf.set(key, entry) }
 }
 
