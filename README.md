@@ -82,6 +82,7 @@ These must always hold:
 3. Nothing done with one display changes another's stars, and stars that are already saved stay.
 4. A renamed display is the same puzzle, with the same places, basket, par and hints.
 5. A rename that's cancelled or refused changes nothing.
+6. A failure to read the shelf never loses or worsens anything that's saved.
 
 **Building**
 
@@ -117,6 +118,11 @@ These must always hold:
   alone.
 - Remove asks first, and drops it with its stars. In any tab where it was open, the game goes to
   where it would resume.
+- While it can't be read, it lists nothing, and says "Your displays couldn't be read. Reload to try
+  again." Nothing is saved to it meanwhile. A link still opens and plays, Keep it can't be pressed,
+  and under the picture it says "What you earn or keep here won't be saved."
+- If just one saved display can't be read, as when a later version wrote it, the shelf says the same
+  and lists the rest. That one is never saved over, so its link plays unsaved.
 
 **Renaming**
 

@@ -4,6 +4,7 @@ import { deepEqual } from "node:assert/strict"
 import { heap, runTests, softSpot } from "./support/chromium.mjs"
 
 const unread = "Your displays couldn't be read. Reload to try again."
+const unsaved = "What you earn or keep here won't be saved."
 
 // The page's first try at opening its database fails, and later ones work.
 function badLoad() {
@@ -40,6 +41,8 @@ const shelf = tab => tab.run(() => [...document.querySelectorAll(".shelf .open")
   row => [row.querySelector("b").textContent, row.querySelectorAll(".earned").length],
 ))
 
+const warnings = tab => tab.texts(".play [role=alert], .shelf p")
+
 async function expectOpen(tab, title, par) {
   deepEqual(await tab.texts(".chalkboard h2"), [title])
   deepEqual((await tab.texts(".chalkboard dd"))[3], `0 (par ${par})`)
@@ -65,30 +68,30 @@ await runTests({
     const tab = await withThreeStars(openTab)
     await tab.reload(badLoad)
     await expectOpen(tab, "Heap", 1)
-    const said = await tab.texts(".shelf p")
+    deepEqual(await warnings(tab), [unsaved, unread])
     await tab.throwEach("Small 5/5", "Medium 32/60")
     deepEqual(await tab.texts(".result h2"), ["Good as new"])
     await tab.reload()
     await expectOpen(tab, "Heap", 1)
     deepEqual(await shelf(tab), [["Heap", 3]])
-    deepEqual(said, [unread])
+    deepEqual(await warnings(tab), [])
   },
 
   async "Keep it, after a bad load, costs a display neither its stars nor its par"(openTab) {
     const tab = await withThreeStars(openTab)
     await tab.click("Edit a copy")
     await tab.visit("/", badLoad)
-    const said = await tab.texts(".shelf p")
+    deepEqual(await warnings(tab), [unread])
     await tab.click("Build a display")
     await tab.click("Try it")
     await tab.throwEach("Small 5/5", "Medium 32/60")
+    deepEqual(await warnings(tab), [unsaved, unread])
     await tab.click("Keep it")
     await tab.settle()
     await tab.visit("/")
     deepEqual(await shelf(tab), [["Heap", 3]])
     await tab.click("Heap")
     await expectOpen(tab, "Heap", 1)
-    deepEqual(said, [unread])
   },
 
   async "an old link, after a bad load, doesn't undo a rename"(openTab) {
@@ -105,10 +108,17 @@ await runTests({
     await tab.run(blindLoad)
     await other.throwEach("Medium 32/60")
     await tab.throwEach("Small 5/5", "Medium 32/60")
-    const said = await tab.texts(".shelf p")
+    deepEqual(await warnings(tab), [unsaved, unread])
     await tab.reload()
     deepEqual(await shelf(tab), [["Heap", 3]])
-    deepEqual(said, [unread])
+  },
+
+  async "a link that came with a bad load is shelved by the next good one"(openTab) {
+    const tab = await openTab()
+    await tab.visit(heap, badLoad)
+    await tab.reload()
+    await expectOpen(tab, "Heap", 1)
+    deepEqual(await shelf(tab), [["Heap", 0]])
   },
 
   async "however a read fails, and whichever link is played, the shelf stays as it was"(openTab) {
@@ -120,6 +130,7 @@ await runTests({
     for (const fault of [badLoad, lockedLoad, blindLoad]) {
       for (const link of links) {
         await tab.visit(link, fault)
+        deepEqual(await warnings(tab), [unsaved, unread])
         await tab.throwEach("Medium 32/60")
         deepEqual(await tab.texts(".result h2"), ["A perfect swap!"])
       }

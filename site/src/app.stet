@@ -42,6 +42,9 @@ view Play() {
     <Stage/>
     <p class="remark" role="status">{remarks.remark_on(game.round)}</p>
     if not replay.is_playing and game.round.stars() is some(stars) { <ResultCard stars={stars}/> }
+    if game.will_go_unsaved {
+      <p class="alert warning" role="alert">"What you earn or keep here won't be saved."</p>
+    }
   </div>
   <aside>
     <Chalkboard/>

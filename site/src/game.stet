@@ -24,8 +24,17 @@ pub live shelved: Shelf = @saved_shelf.all
 pub live is_shelf_loading = @saved_shelf.is_loading
 pub live is_shelf_saved = @saved_shelf.is_saved
 
-// What's on the stall.
-pub type Showing = one_of_twelve(index: Int) | shelved(key: Text) | draft | trial(Display)
+// Unless the latest read worked, `shelved` may lack a display or its best stars.
+pub live is_shelf_read = not @saved_shelf.is_loading and not @saved_shelf.is_unavailable
+pub live has_unread_displays = @saved_shelf.is_unavailable or not @saved_shelf.unreadable.is_empty()
+
+// What's on the stall. A display is `unsaved` if it came while the shelf couldn't be read.
+pub type Showing =
+  | one_of_twelve(index: Int)
+  | shelved(key: Text)
+  | unsaved(Shelved)
+  | draft
+  | trial(Display)
 
 live resuming = Showing.one_of_twelve(@progress.place_to_resume(levels))
 
@@ -33,6 +42,12 @@ pub var showing = @resuming
 pub var round = Round(level_for(@showing))
 
 pub live is_trial = @showing is :trial(_)
+
+pub live will_go_unsaved = match @showing {
+  :unsaved(_) => true
+  :shelved(_) | :trial(_) => @saved_shelf.is_unavailable
+  :one_of_twelve(_) | :draft => false
+}
 
 // A shelved display can be renamed in the middle of its round.
 pub live title: Text = if @showing is :shelved(key) and @shelved.get(key) is some(entry) {
@@ -60,6 +75,7 @@ fn level_for(wanted: Showing) -> Level {
   match wanted {
     :one_of_twelve(index) => levels[index]
     :shelved(key) => @shelved[key].level()
+    :unsaved(entry) => entry.level()
     :draft => levels[0]
     :trial(display) => display.level("Show me that it can be mended, and you can keep it.", [])
   }
@@ -76,12 +92,15 @@ pub fn start_again() { open(@showing) }
 
 // Returns false, and changes nothing, unless the throws mend the display.
 pub fn shelve_and_open(display: Display, throws: [Aim]) -> Bool {
-  // Until it has been read, a display that's there would pass for a new one, and lose its stars.
-  if @is_shelf_loading { panic("the shelf hasn't been read") }
   entry = shelve(@shelved, display, throws) else return false
   key = key_for(@shelved, display)
-  save(key, entry)
-  open(:shelved(key))
+  if can_save(key) {
+    save(key, entry)
+    open(:shelved(key))
+  } else {
+    open(:unsaved(entry))
+  }
+
   true
 }
 
@@ -89,6 +108,8 @@ pub fn keep_trial() {
   :trial(display) = copy @showing else return
   if not shelve_and_open(display, copy @round.throws) { panic("a trial plays the same way twice") }
 }
+
+fn can_save(key: Str) -> Bool { @is_shelf_read and not @saved_shelf.unreadable.has(key) }
 
 // Saving an entry that hasn't changed could undo what another tab has just done to it.
 fn save(key: Str, entry: Shelved) {
@@ -99,7 +120,11 @@ fn save(key: Str, entry: Shelved) {
   if @shelved.get(key) != entry { @saved_shelf.set(key, entry) }
 }
 
-pub fn rename(key: Str, typed: Title) { save(key, renamed(@shelved, key, typed)) }
+pub fn rename(key: Str, typed: Title) {
+  entry = renamed(@shelved, key, typed)
+  if not can_save(key) { panic("only a display that has been read is listed") }
+  save(key, entry)
+}
 
 pub fn unshelve(key: Str) { @saved_shelf.remove(key) }
 
@@ -169,8 +194,8 @@ fn finish(stars: Stars) {
     :shelved(key) => {
       var entry = copy (@shelved.get(key) else return)
       entry.record(stars)
-      save(key, entry)
+      if can_save(key) { save(key, entry) }
     }
-    :draft | :trial(_) => {}
+    :unsaved(_) | :draft | :trial(_) => {}
   }
 }

@@ -42,7 +42,7 @@ pub view ResultCard(stars: Stars) {
       <button
         class="primary"
         autofocus
-        disabled={game.is_shelf_loading}
+        disabled={not game.is_shelf_read}
         on.click={game.keep_trial()}
       >
         "Keep it"

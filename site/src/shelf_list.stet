@@ -13,12 +13,16 @@ import ./shelf { Refusal, Shelved, oldest_first }
 pub view ShelfList() {
   <section class="shelf" aria-label="Your displays" tabindex="-1">
     <h2>"Your displays"</h2>
-    if game.shelved.is_empty() and not game.is_shelf_loading {
+    if game.has_unread_displays {
+      <p class="danger" role="alert">"Your displays couldn't be read. Reload to try again."</p>
+    } else if game.shelved.is_empty() and game.is_shelf_read {
       <p class="muted">"None yet. Build one and keep it, or open a friend's link."</p>
     }
-    <ul>
-      for (id, entry) in oldest_first(game.shelved) key id { <ShelfRow id={id} entry={entry}/> }
-    </ul>
+    if game.is_shelf_read {
+      <ul>
+        for (id, entry) in oldest_first(game.shelved) key id { <ShelfRow id={id} entry={entry}/> }
+      </ul>
+    }
   </section>
 }
 
