@@ -1,5 +1,7 @@
 // What the page's tests share.
-import test_tabs { BoundingBox, BrowserTab, TestColor, becomes_true, css, open_tab, wait }
+import test_tabs {
+  BoundingBox, BrowserTab, TestColor, becomes_true, css, open_blank_tab, open_tab, wait,
+}
 import ./camera { Camera }
 import ./filling { Filling, rows_of, write_rows }
 import ./stand { RowCount, Stand }
@@ -11,6 +13,22 @@ pub fn open_game(address: Str = "/", browser: Str = "tab") -> BrowserTab {
   tab.set_frame_rate(10)
   wait(100ms)
   tab
+}
+
+pub fn open_on_phone(width: Int, height: Int, address: Str = "/") -> BrowserTab {
+  tab = open_blank_tab()
+  tab.add_touch_screen()
+  tab.resize(width, height)
+  visit(tab, address)
+  tab
+}
+
+// Whether all of the target is in the window. A scroll stops at a whole pixel.
+pub fn is_on_screen(tab: BrowserTab, target: Str, width: Int, height: Int) -> Bool {
+  box = tab.bounding_box(target)
+  min(box.x, box.y) > -1.0
+    and box.x + box.width < F64(width + 1)
+    and box.y + box.height < F64(height + 1)
 }
 
 // Where a point in the world is on the canvas, in pixels, when the pyramid has this many rows.

@@ -1,0 +1,58 @@
+import test_tabs { BrowserTab, css, wait }
+import ./helpers {
+  aim_shown, is_on_screen, open_on_phone, pixel_of, room_for_fruit, stars_in, throws_shown,
+  wait_for_verdict,
+}
+
+with test_tabs
+
+// Swipes up or down at `x` until the target is on the screen, and says whether it got there.
+fn swipe_to(tab: BrowserTab, target: Str, x: F64, width: Int, height: Int) -> Bool {
+  for _ in 0..20 {
+    if is_on_screen(tab, target, width, height) { return true }
+    page = tab.bounding_box(css("html"))
+    from = F64(height / 2) - page.y
+    distance = if tab.bounding_box(target).y < 0.0 { 70.0 } else { -70.0 }
+    tab.finger_down(css("html"), x, from)
+    tab.finger_move(css("html"), x, from + distance)
+    tab.finger_up()
+    wait(100ms)
+  }
+
+  false
+}
+
+test "on a phone held sideways, the picture fits, and swipes beside it reach the controls" {
+  set_time_limit(2m)
+  (width, height) = each((568, 320), (667, 375), (800, 360))
+  tab = open_on_phone(width, height)
+  tab.tap("Display 2: The Far End")
+  wait(1s)
+  expect is_on_screen(tab, css("canvas"), width, height)
+
+  canvas = tab.bounding_box(css("canvas"))
+  beside = canvas.x + canvas.width + each(5.0, 80.0)
+  for target in [css(".shelf"), "Throw", "Hint"] {
+    expect swipe_to(tab, target, beside, width, height)
+  }
+
+  expect throws_shown(tab) == "0 (par 1)" and aim_shown(tab) == ["18", "40"]
+  tab.tap("Hint")
+  expect aim_shown(tab) == ["18", "60"] and tab.attribute("Large, 2 left", "aria-pressed") == "true"
+  tab.tap("Throw")
+  wait_for_verdict(tab)
+  wait(1s)
+  expect stars_in(tab, ".result") == 3 and not tab.overflows_horizontally(css("html"))
+  expect not tab.bounding_box(css(".result")).overlaps(room_for_fruit(tab, 3))
+}
+
+test "on a phone held sideways, a pull aims and throws" {
+  tab = open_on_phone(568, 320)
+  (start, good) = (pixel_of(tab, 3, -8.0, 7.0), pixel_of(tab, 3, -10.43, 4.3))
+  tab.finger_down(css("canvas"), start.x, start.y)
+  tab.finger_move(css("canvas"), good.x, good.y)
+  expect aim_shown(tab) == ["32", "60"]
+  tab.finger_up()
+  wait_for_verdict(tab)
+  expect stars_in(tab, ".result") == 3
+}
