@@ -1,7 +1,7 @@
 import test_tabs { BrowserTab, css, wait }
 import ./helpers {
-  aim_shown, is_on_screen, open_on_phone, pixel_of, room_for_fruit, stars_in, throws_shown,
-  wait_for_verdict,
+  aim_shown, big_link, is_on_screen, open_on_phone, pixel_of, room_for_fruit, stars_in,
+  throws_shown, wait_for_verdict,
 }
 
 with test_tabs
@@ -55,4 +55,20 @@ test "on a phone held sideways, a pull aims and throws" {
   tab.finger_up()
   wait_for_verdict(tab)
   expect stars_in(tab, ".result") == 3
+}
+
+test "on any sideways screen, the picture fits, with 80 pixels beside it" {
+  set_time_limit(2m)
+  tab = open_on_phone(568, 320, big_link)
+  if each(false, true) { tab.tap("Edit a copy of Big") }
+  for width in [568, 600, 667, 740, 800, 801, 844, 896, 932, 1024, 1366, 2560] {
+    for height in [320, 340, 360, 390, 430, 500, width - 1] {
+      tab.resize(width, height)
+      wait(100ms)
+      canvas = tab.bounding_box(css("canvas"))
+      expect canvas.height <= F64(height) and 0.0 <= canvas.x
+      expect canvas.x + canvas.width + 80.0 <= F64(width)
+      expect not tab.overflows_horizontally(css("html, aside, aside button"))
+    }
+  }
 }
