@@ -72,6 +72,9 @@ Where the brief was silent:
   which is what lets one row slide while those above it stay put.
 - The card never covers a tomato. Where there's no room for it beside the pyramid, it goes under the
   picture.
+- On a phone, either way up, every control can be reached without throwing a tomato. A swipe on the
+  picture is a pull, so on any sideways screen from 568 by 320 up, the whole picture fits, and beside
+  it are at least 80 pixels where a swipe scrolls.
 
 ## Displays of your own
 

@@ -263,3 +263,26 @@ canvas.held { cursor: grabbing }
   .places { width: 190%; margin: -16% 0 -12% -62% }
   .shelf li > button:not(.open) { flex-basis: 50%; justify-content: start }
 }
+
+/* A swipe on the picture is a pull. So on a sideways screen the picture is kept short enough to fit
+   under the heading, and there's always a column beside it by which the page scrolls. */
+@media (width > 50rem) and (height <= 26rem) {
+  main { grid-template-columns: minmax(0, calc((100svh - 4.5rem) * 1.6)) minmax(19rem, 1fr) }
+}
+
+/* On a narrow one, that column has no sliders, since a swipe that starts on one moves it. */
+@media (orientation: landscape) and (30rem <= width <= 50rem) {
+  main {
+    grid-template-columns: minmax(0, calc((100svh - 3.75rem) * 1.6)) minmax(6rem, 1fr);
+    grid-template-rows: auto auto 1fr;
+    gap: 0.5rem;
+  }
+
+  .play { grid-area: 2 / 1 / 4 }
+  aside:has(.throwing), .throwing { display: contents }
+  .throwing .basket { --swatch: 1.5rem; grid-area: 2 / 2; grid-template-columns: 1fr }
+  .throwing .basket button { padding-block: 0.15rem }
+  .throwing .throw { grid-area: 3 / 2 }
+  .dial, .outlook { grid-column: 1 }
+  aside, .chalkboard, .round-buttons, .levels, .shelf { grid-column: 1 / -1; order: 1 }
+}

@@ -12,7 +12,7 @@ fn swipe_to(tab: BrowserTab, target: Str, x: F64, width: Int, height: Int) -> Bo
     if is_on_screen(tab, target, width, height) { return true }
     page = tab.bounding_box(css("html"))
     from = F64(height / 2) - page.y
-    distance = if tab.bounding_box(target).y < 0.0 { 70.0 } else { -70.0 }
+    distance = if tab.bounding_box(target).y < 0.0 { 150.0 } else { -150.0 }
     tab.finger_down(css("html"), x, from)
     tab.finger_move(css("html"), x, from + distance)
     tab.finger_up()
@@ -68,7 +68,7 @@ test "on any sideways screen, the picture fits, with 80 pixels beside it" {
       canvas = tab.bounding_box(css("canvas"))
       expect canvas.height <= F64(height) and 0.0 <= canvas.x
       expect canvas.x + canvas.width + 80.0 <= F64(width)
-      expect not tab.overflows_horizontally(css("html, aside, aside button"))
+      expect not tab.overflows_horizontally(css("html, .basket, aside button"))
     }
   }
 }
