@@ -75,6 +75,8 @@ Where the brief was silent:
 - On a phone, either way up, every control can be reached without throwing a tomato. A swipe on the
   picture is a pull, so on any sideways screen from 568 by 320 up, the whole picture fits, and beside
   it are at least 80 pixels where a swipe scrolls.
+- Slow replay, Next display and Try again bring the whole picture into view, and scroll nothing if
+  it's already there.
 
 ## Displays of your own
 
@@ -117,8 +119,8 @@ These must always hold:
 - Two displays are the same when title, places and basket all match. Shelving one again adds no
   second. It keeps its stars and position, and takes the new solution only if that's shorter. A
   round that's under way in another tab keeps the par that it began with.
-- Edit a copy makes it the draft, in place of the one that was there, and leaves the shelved one
-  alone.
+- Edit a copy makes it the draft, in place of the one that was there, without asking first. It
+  leaves the shelved one alone.
 - Remove asks first, and drops it with its stars. In any tab where it was open, the game goes to
   where it would resume.
 - While it can't be read, it lists nothing, and says "Your displays couldn't be read. Reload to try

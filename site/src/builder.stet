@@ -13,10 +13,7 @@ import ./tomato { Girth }
 // What a place gets when it's pressed.
 var in_hand = Filling.bruised
 
-pub fn open() {
-  game.open(:draft)
-  Window.scroll_into_view("picture")
-}
+pub fn open() { game.open_in_view(:draft) }
 
 pub view Builder() {
   // Why Try it was refused, until the draft is changed.
@@ -31,8 +28,7 @@ pub view Builder() {
   fn try_it() {
     @refusal = draft.display.flaw()
     if @refusal is not none { return }
-    game.open(:trial(draft.display.trimmed()))
-    Window.scroll_into_view("picture")
+    game.open_in_view(:trial(draft.display.trimmed()))
   }
 
   <div class="play">

@@ -88,6 +88,11 @@ pub fn open(wanted: Showing) {
   effects.clear()
 }
 
+pub fn open_in_view(wanted: Showing) {
+  open(wanted)
+  Window.scroll_into_view("picture")
+}
+
 pub fn start_again() { open(@showing) }
 
 // Returns false, and changes nothing, unless the throws mend the display.

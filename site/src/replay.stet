@@ -14,6 +14,7 @@ pub live can_start = game.round.pile.is_settled() and not game.round.throws.is_e
 
 pub fn toggle() {
   @pile = if @can_start and not @is_playing { game.round.latest_throw() } else { none }
+  if @is_playing { Window.scroll_into_view("picture") }
 }
 
 task play {

@@ -37,7 +37,9 @@ pub view ResultCard(stars: Stars) {
     }
     if stars < 2 { <p class="muted">"The basket is empty."</p> }
     if stars < 2 {
-      <button class="primary" autofocus on.click={game.start_again()}>"Try again"</button>
+      <button class="primary" autofocus on.click={game.open_in_view(game.showing)}>
+        "Try again"
+      </button>
     } else if game.is_trial {
       <button
         class="primary"
@@ -55,7 +57,7 @@ pub view ResultCard(stars: Stars) {
 
 view Onward(next: Int) {
   if next < levels.size {
-    <button class="primary" autofocus on.click={game.open(:one_of_twelve(next))}>
+    <button class="primary" autofocus on.click={game.open_in_view(:one_of_twelve(next))}>
       "Next display"<Icon name={icons.arrow_right}/>
     </button>
   } else {
@@ -75,10 +77,7 @@ pub view LevelRow() {
       <button
         aria-label="Display {index + 1}: {level.title}"
         aria-current={game.showing == :one_of_twelve(index)}
-        on.click={
-          game.open(:one_of_twelve(index))
-          Window.scroll_into_view("picture")
-        }
+        on.click={game.open_in_view(:one_of_twelve(index))}
       >
         <b>"{index + 1}"</b>
         <StarRow stars={game.progress.stars_for(level.title)}/>

@@ -34,10 +34,7 @@ view ShelfRow(id: Str, entry: Shelved) {
     <button
       class="ghost open"
       aria-current={game.showing == :shelved(id)}
-      on.click={
-        game.open(:shelved(id))
-        Window.scroll_into_view("picture")
-      }
+      on.click={game.open_in_view(:shelved(id))}
     >
       <b>{@title}</b>
       <StarRow stars={entry.stars}/>

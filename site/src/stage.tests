@@ -1,7 +1,7 @@
 import test_tabs { BrowserTab, css, wait }
 import ./helpers {
-  aim_shown, big_link, is_on_screen, open_on_phone, pixel_of, room_for_fruit, stars_in,
-  throws_shown, wait_for_verdict,
+  aim_shown, big_link, heading, open_game, throw, throw_as_hinted, is_on_screen, open_on_phone,
+  pixel_of, room_for_fruit, stars_in, throws_shown, wait_for_verdict,
 }
 
 with test_tabs
@@ -70,5 +70,59 @@ test "on any sideways screen, the picture fits, with 80 pixels beside it" {
       expect canvas.x + canvas.width + 80.0 <= F64(width)
       expect not tab.overflows_horizontally(css("html, .basket, aside button"))
     }
+  }
+}
+
+fn scroll_of(tab: BrowserTab) -> F64 { -tab.bounding_box(css("html")).y }
+
+fn scroll_to_foot(tab: BrowserTab) {
+  tab.scroll_by(css(".shelf"), 0.0, 2000.0)
+  wait(1s)
+}
+
+test "Slow replay, Next display and Try again bring the whole picture into view" {
+  set_time_limit(2m)
+  (width, height) = each((390, 664), (568, 320))
+  tab = open_on_phone(width, height)
+  throw_as_hinted(tab)
+  scroll_to_foot(tab)
+  expect not is_on_screen(tab, css("canvas"), width, height)
+  tab.tap("Slow replay")
+  wait(100ms)
+  expect tab.count(css(".caption")) == 1
+  while tab.count(css(".caption")) == 1 {
+    expect is_on_screen(tab, css("canvas"), width, height)
+    wait(1s)
+  }
+
+  scroll_to_foot(tab)
+  tab.press_in("Next display", "enter")
+  wait(100ms)
+  expect heading(tab) == "2. The Far End" and is_on_screen(tab, css("canvas"), width, height)
+
+  for _ in 0..4 { throw(tab, 5, 5) }
+  scroll_to_foot(tab)
+  tab.tap("Try again")
+  wait(100ms)
+  expect throws_shown(tab) == "0 (par 1)" and is_on_screen(tab, css("canvas"), width, height)
+}
+
+test "those three scroll nothing if the picture is already in view" {
+  set_time_limit(2m)
+  tab = open_game()
+  (height, scroll) = each((900, 0.0), (700, 30.0))
+  tab.resize(1280, height)
+  throw_as_hinted(tab)
+  tab.scroll_by(css("h1"), 0.0, scroll)
+  wait(1s)
+  for button in ["Slow replay", "Stop replay", "Next display", "Try again"] {
+    if button == "Try again" {
+      for _ in 0..4 { throw(tab, 5, 5) }
+    }
+
+    expect is_on_screen(tab, button, 1280, height)
+    tab.click(button)
+    wait(1s)
+    expect scroll_of(tab) == scroll
   }
 }
