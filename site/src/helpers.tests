@@ -176,3 +176,10 @@ pub fn copy_link(tab: BrowserTab, button: Str = "Copy link") -> Text {
   expect scheme is "http" | "https"
   "/{rest?.cut('/').1 else ""}"
 }
+
+pub fn rename(tab: BrowserTab, from: Str, to: Str) {
+  tab.click("Rename {from}")
+  tab.type(css("dialog input"), to)
+  tab.click("Save")
+  wait(100ms)
+}

@@ -1,20 +1,12 @@
 import test_tabs { BrowserTab, css, open_blank_tab, wait }
 import ./helpers {
-  aim_shown, big_link, copy_link, heading, heap_link, open_game, reload, score, shelf_shown,
+  aim_shown, big_link, copy_link, heading, heap_link, open_game, reload, rename, score, shelf_shown,
   soft_spot_link, stars_in, throw_as_hinted, throw_each, visit, wait_for_verdict,
 }
 
 with test_tabs
 
 const first_display = "Display 1: Top of the Heap"
-const field = "dialog input"
-
-fn rename(tab: BrowserTab, from: Str, to: Str) {
-  tab.click("Rename {from}")
-  tab.type(css(field), to)
-  tab.click("Save")
-  wait(100ms)
-}
 
 fn is_asking(tab: BrowserTab) -> Bool { tab.is_visible("Rename this display") }
 fn refusal(tab: BrowserTab) -> Text { tab.texts(css("dialog [role=alert]")).join("") }

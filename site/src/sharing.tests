@@ -1,7 +1,8 @@
 import test_tabs { BrowserTab, css, wait }
 import ./helpers {
-  aim_shown, big_link, card, copy_link, heading, open_game, reload, room_for_fruit, score,
-  shelf_shown, soft_spot_link, stars_in, throw_as_hinted, throw_each, throws_shown, visit,
+  aim_shown, big_link, card, copy_link, heading, heap_link, open_game, reload, rename,
+  room_for_fruit, score, shelf_shown, soft_spot_link, stars_in, throw_as_hinted, throw_each,
+  throws_shown, visit,
 }
 
 with test_tabs
@@ -127,4 +128,61 @@ test "a refused link leaves a display that's shelved as it was" {
   visit(tab, soft_spot_link.replace("l18.35-", ""))
   expect tab.is_visible(complaint) and heading(tab) == "1. Top of the Heap"
   expect copy_link(tab, "Copy link to Soft Spot") == soft_spot_link
+}
+
+fn remove(tab: BrowserTab, title: Str) {
+  tab.click("Remove {title}")
+  tab.click("Remove")
+  wait(100ms)
+}
+
+fn has_resumed(tab: BrowserTab) -> Bool {
+  heading(tab) == "1. Top of the Heap" and tab.address() == "/" and not tab.is_visible(complaint)
+}
+
+test "Back doesn't shelve a display that was removed, but opening its link afresh does" {
+  set_time_limit(2m)
+  (tab, other) = (open_game(heap_link), open_game())
+  visit(tab, soft_spot_link)
+  (remover, title) = (each(tab, other), each("Heap", "Tower"))
+  rename(remover, "Heap", title)
+  remove(remover, title)
+  tab.back()
+  wait(100ms)
+  expect shelf_shown(tab) == [("Soft Spot", 0)] and has_resumed(tab)
+
+  visit(tab, heap_link)
+  expect shelf_shown(tab) == [("Soft Spot", 0), ("Heap", 0)]
+  reload(tab)
+  expect shelf_shown(tab) == [("Soft Spot", 0), ("Heap", 0)] and heading(tab) == "Heap"
+}
+
+test "nor does a tab that's restored without what it remembered, whichever title its link has" {
+  set_time_limit(2m)
+  (tab, other) = (open_game(heap_link), open_game())
+  titles = ["Heap", "Tower", "Spire"]
+  missed_from = each(0..3)
+  for at, title in titles {
+    if at == missed_from {
+      tab.store(:tab, "links", none)
+      visit(tab, "/icon.svg")
+    }
+
+    if titles.get(at + 1) is some(next) { rename(other, title, next) } else { remove(other, title) }
+  }
+
+  tab.back()
+  wait(100ms)
+  expect shelf_shown(other).is_empty() and has_resumed(tab)
+}
+
+test "a reload still opens a link that couldn't be saved, and still refuses a bad one" {
+  tab = open_game()
+  tab.set_storage_full(true)
+  visit(tab, heap_link)
+  reload(tab)
+  expect heading(tab) == "Heap" and tab.address() == heap_link
+  visit(tab, heap_link.replace("m32.60", "m5.5"))
+  reload(tab)
+  expect tab.is_visible(complaint)
 }
