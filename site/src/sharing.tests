@@ -186,3 +186,42 @@ test "a reload still opens a link that couldn't be saved, and still refuses a ba
   reload(tab)
   expect tab.is_visible(complaint)
 }
+
+type Word = ash | elm | oak
+type Step = open(Word) | rename(from: Word, to: Word) | remove(Word)
+type Steps = List<Step> where it.size <= 6
+
+test "whatever has happened to a display, no reload, Back or Forward changes the shelf" (
+  steps: Steps,
+  is_forgetful: Bool,
+) {
+  set_time_limit(3m)
+  (tab, other) = (open_game(), open_game())
+  var titles = List<Word>(), pages = 0
+  for step in [Step.open(:ash), :open(:elm), :remove(:ash)] + steps {
+    match step {
+      :open(word) => {
+        visit(tab, heap_link.replace("Heap", word.name))
+        if is_forgetful { tab.store(:tab, "links", none) }
+        visit(tab, "/icon.svg")
+        pages += 2
+        if not titles.has(word) { titles.push(word) }
+      }
+      :rename(from, to) => if titles.find(from) is some(at) and not titles.has(to) {
+        rename(other, from.name, to.name)
+        titles[at] = to
+      }
+      :remove(word) => if titles.has(word) {
+        remove(other, word.name)
+        titles.retain(it => it != word)
+      }
+    }
+  }
+
+  for move in 0..2 * pages {
+    if move < pages { tab.back() } else { tab.forward() }
+    wait(100ms)
+    if move % 4 == 0 { reload(tab) }
+    expect shelf_shown(other) == titles.map(word => (Text(word.name), 0))
+  }
+}
