@@ -88,6 +88,7 @@ These must always hold:
 4. A renamed display is the same puzzle, with the same places, basket, par and hints.
 5. A rename that's cancelled or refused changes nothing.
 6. A failure to read the shelf never loses or worsens anything that's saved.
+7. A removed display comes back only if its link is opened afresh, or it's kept again.
 
 **Building**
 
@@ -161,7 +162,11 @@ Copy link shows and copies the page's address with the whole shelved display in 
   so is a second one of the same name.
 - Opening a link shelves its display and starts a fresh round, without showing the solution. The
   link stays in the address while that display is open, so a reload opens it again. It goes once the
-  player leaves the display, so a reload doesn't bring back one that has been removed.
+  player leaves the display.
+- A reload, Back, Forward or a restored tab never shelves a display that has been removed, under any
+  title that it had. The game opens where it would resume, with no complaint, and the link leaves
+  the address. For that, the browser keeps a list of what has been removed or renamed. Opening the
+  link afresh still shelves it. A link that couldn't be saved at first is shelved by a reload.
 - The display must pass the rules for building. Every throw must be one that a player could make at
   that point, and the last must mend it. Otherwise, or if only some of the four parts are there,
   nothing saved changes, and the game opens as usual and says "That link doesn't hold a display that

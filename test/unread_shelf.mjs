@@ -121,6 +121,24 @@ await runTests({
     deepEqual(await shelf(tab), [["Heap", 0]])
   },
 
+  async "a bad load doesn't bring back a removed display, unless its link is opened afresh"(openTab) {
+    const [tab, other] = [await openTab(), await openTab()]
+    await other.visit(heap)
+    await tab.visit(heap, lockedLoad)
+    await other.click("Remove Heap")
+    await other.click("Remove")
+    await other.settle()
+    await tab.reload(badLoad)
+    await tab.reload()
+    await expectOpen(tab, "1. Top of the Heap", 1)
+    deepEqual(await shelf(tab), [])
+
+    await other.visit(heap, badLoad)
+    await other.reload()
+    await expectOpen(other, "Heap", 1)
+    deepEqual(await shelf(other), [["Heap", 0]])
+  },
+
   async "however a read fails, and whichever link is played, the shelf stays as it was"(openTab) {
     const tab = await withThreeStars(openTab)
     await tab.visit(softSpot)

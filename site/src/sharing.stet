@@ -6,9 +6,10 @@ import router
 import storage
 import widgets/dialog
 import widgets/toasts
+import ./display { Display }
 import ./game { Showing }
 import ./link { Link, is_meant_as_link }
-import ./shelf { Shelved }
+import ./shelf { Shelved, key_for }
 
 live query = Text(router.url.cut('#').0.cut('?').1 else "")
 
@@ -32,17 +33,39 @@ task open_link {
   run while not game.is_shelf_loading
 
   if not is_meant_as_link(@query) { return }
+  sent = Link.read(@query) else return refuse_link()
   if is_revisit() and @seen.value.keys.get(@query) is some(key) and game.shelved.has(key) {
     game.open(:shelved(key))
-    @linked = game.showing
-  } else if Link.read(@query) is some(sent) and game.shelve_and_open(sent.display, sent.throws) {
-    @linked = game.showing
-  } else {
-    toasts.show("That link doesn't hold a display that can be mended.", kind: :error, duration: 0s)
+  } else if is_revisit() and has_left_shelf(sent.display) {
+    return router.replace("/")
+  } else if not game.shelve_and_open(sent.display, sent.throws) {
+    return refuse_link()
   }
+
+  @linked = game.showing
+  if not is_revisit() { forget_past(sent.display) }
 }
 
-// Left in the address, a link would take over the next reload, and even undo a removal.
+fn refuse_link() {
+  toasts.show("That link doesn't hold a display that can be mended.", kind: :error, duration: 0s)
+}
+
+// Being off the shelf isn't enough, since the link's first load may have failed before it was
+// saved.
+fn has_left_shelf(display: Display) -> Bool {
+  game.is_shelf_read
+    and not game.shelved.has(key_for(game.shelved, display))
+    and (game.was_dropped(display) or @seen.value.keys.has(@query))
+}
+
+// A link that's opened afresh is wanted again. If it can't be saved now, a reload will shelve it.
+fn forget_past(display: Display) {
+  opened = copy @query
+  @seen.change(it => _ = it.keys.swap_remove(opened))
+  game.forget_dropped(display)
+}
+
+// Left in the address, a link would take over the next reload.
 task drop_link_on_leaving {
   run while @linked is not none and @linked != game.showing
 

@@ -1,3 +1,4 @@
+import random
 import test_tabs { BrowserTab, css, wait }
 import ./helpers {
   aim_shown, big_link, card, copy_link, heading, heap_link, open_game, reload, rename,
@@ -189,16 +190,29 @@ test "a reload still opens a link that couldn't be saved, and still refuses a ba
 
 type Word = ash | elm | oak
 type Step = open(Word) | rename(from: Word, to: Word) | remove(Word)
-type Steps = List<Step> where it.size <= 6
 
-test "whatever has happened to a display, no reload, Back or Forward changes the shelf" (
-  steps: Steps,
-  is_forgetful: Bool,
-) {
+// Each load takes half a second, so the test draws from a few seeds, and has no parameters.
+fn draw_steps(seed: Int) -> List<Step> {
+  var rng = random.new(seed), steps = List<Step>()
+  for _ in 0..8 {
+    (word, other) = (Word.all[rng.below(3)], Word.all[rng.below(3)])
+    steps.push(match rng.below(4) {
+      0 => :open(word)
+      1 => :remove(word)
+      else => :rename(word, other)
+    })
+  }
+
+  steps
+}
+
+test "whatever has happened to a display, no reload, Back or Forward changes the shelf" {
   set_time_limit(3m)
+  seed = each(0..4)
+  is_forgetful = seed % 2 == 1
   (tab, other) = (open_game(), open_game())
   var titles = List<Word>(), pages = 0
-  for step in [Step.open(:ash), :open(:elm), :remove(:ash)] + steps {
+  for step in [Step.open(:ash), :open(:elm), :remove(:ash)] + draw_steps(seed) {
     match step {
       :open(word) => {
         visit(tab, heap_link.replace("Heap", word.name))
