@@ -1,7 +1,7 @@
 import test_tabs { css, wait }
 import ./helpers {
-  aim_shown, card, open_game, room_for_fruit, score, stars_in, throw, throw_as_hinted, throw_each,
-  wait_for_verdict,
+  aim_shown, card, heap_link, open_game, room_for_fruit, score, stars_in, throw, throw_as_hinted,
+  throw_each, wait_for_verdict,
 }
 import ./tomato { Girth }
 
@@ -232,4 +232,15 @@ test "saved progress that can't be read is ignored" {
   tab.store(:local, "progress", `{"best":{"Top of the Heap":7}}`)
   tab.reload()
   expect stars_in(tab, ".levels") == 0 and tab.is_enabled("Throw")
+}
+
+test "an earned star is solid and an unearned one is an outline, wherever they're shown" {
+  set_time_limit(2m)
+  tab = open_game(heap_link)
+  throw_each(tab, [(:small, 5, 5), (:medium, 32, 60)])
+  expect tab.texts(css(".result .stars, .shelf .stars")) == ["★★☆", "★★☆"]
+  tab.click("Display 2: The Far End")
+  for _ in 0..4 { throw(tab, 5, 5) }
+  expect card(tab)[0] == "What a mess"
+  expect tab.texts(css(".result .stars, .levels .stars")) == List.filled(13, "☆☆☆")
 }
