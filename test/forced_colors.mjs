@@ -1,7 +1,7 @@
 #!/usr/bin/env node
 // How the page reads in the system's high contrast, light and dark.
 import { deepEqual, ok } from "node:assert/strict"
-import { runTests } from "./support/chromium.mjs"
+import { heap, runTests, softSpot } from "./support/chromium.mjs"
 
 // Runs in the page. For each piece of text in a match, it gives the text's contrast with what's
 // behind it, and that background's contrast with the page's.
@@ -53,5 +53,28 @@ await runTests(Object.assign(...["light", "dark"].map(scheme => ({
     deepEqual(highlighted(await readLabels(tab, ".basket")), ["Large ×2", "takes 220 N"])
     await tab.click("Build a display")
     deepEqual(highlighted(await readLabels(tab, ".basket")), ["Bruised", "to mend"])
+  },
+
+  async [`in ${scheme}, every label on every screen can be read, and just what's chosen stands out`](openTab) {
+    const tab = await openIn(scheme, openTab)
+    const chosen = async () => highlighted(await readLabels(tab, "main"))
+    deepEqual(await chosen(), ["Medium ×2", "takes 240 N", "1", "☆", "☆", "☆"])
+    await tab.visit(softSpot)
+    await tab.visit(heap)
+    await tab.throwEach("Small 5/5", "Medium 32/60")
+    deepEqual(await chosen(), ["Medium ×1", "takes 240 N", "Heap", "★", "★", "☆"])
+    for (const [open, close] of [
+      ["How to play", "Got it"], ["Roll call", "Close"], ["Copy link", "Close"], ["Rename", "Cancel"], ["Remove", "Cancel"],
+    ]) {
+      await tab.click(open)
+      await readLabels(tab, "dialog")
+      await tab.click(close)
+    }
+
+    await tab.click("Build a display")
+    await tab.click("Try it")
+    deepEqual(await chosen(), ["Bruised", "to mend"])
+    await tab.visit("/?rows=x")
+    await readLabels(tab, "body")
   },
 }))))
