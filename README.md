@@ -77,6 +77,8 @@ Where the brief was silent:
   it are at least 80 pixels where a swipe scrolls.
 - Slow replay, Next display and Try again bring the whole picture into view, and scroll nothing if
   it's already there.
+- An earned star is solid, and an unearned one is an outline. With the system's forced colors, light
+  or dark, every label can be read, and what's picked and the open display are highlighted.
 
 ## Displays of your own
 

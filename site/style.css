@@ -220,7 +220,7 @@ canvas.held { cursor: grabbing }
 
 @keyframes arrive { from { opacity: 0; scale: 0.85 } }
 
-.stars { color: light-dark(#d5cab6, #55493e); line-height: 1; white-space: nowrap }
+.stars { color: light-dark(#968a75, #8c7d6e); line-height: 1; white-space: nowrap }
 .stars .earned { color: #eda100 }
 
 .levels {
@@ -246,6 +246,21 @@ canvas.held { cursor: grabbing }
 
 @media (prefers-reduced-motion: reduce) {
   .result { animation: none }
+}
+
+/* The look leaves whatever is picked or open in its own colors, so those have to be the system's. */
+@media (forced-colors: active) {
+  :is(.basket, .levels, .shelf) button:is([aria-pressed="true"], [aria-current="true"]) {
+    background: Highlight;
+    color: HighlightText;
+    box-shadow: none;
+
+    * { color: inherit }
+  }
+
+  button:disabled { opacity: 1 }
+  .fruit-icon { forced-color-adjust: none }
+  .tag::after, .prompt::after, .remark::before { content: none }  /* A tail would be a square. */
 }
 
 @media (max-width: 50rem) {

@@ -67,7 +67,9 @@ view Onward(next: Int) {
 
 pub view StarRow(stars: Stars) {
   <span class="stars" role="img" aria-label="{stars} of 3 stars">
-    for star in 1..=3 { <span class.earned={star <= stars}>"★"</span> }
+    for star in 1..=3 {
+      if star <= stars { <span class="earned">"★"</span> } else { <span>"☆"</span> }
+    }
   </span>
 }
 
