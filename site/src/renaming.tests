@@ -246,3 +246,18 @@ test "on a phone, a display is renamed by touch, and each of its buttons is with
   tab.tap("Edit a copy of Tower")
   expect tab.value("Title") == "Tower"
 }
+
+test "Copy link and Remove close, and change nothing, if another tab renames the display" {
+  (tab, other) = (open_game(heap_link), open_game())
+  tab.click(each("Copy link", "Copy link to Heap"))
+  rename(other, "Heap", "Tower")
+  expect tab.count(css("dialog")) == 0 and tab.copied()?.ends_with("title=Heap") == true
+  expect copy_link(tab) == heap_link.replace("Heap", "Tower")
+
+  tab.click("Remove Tower")
+  expect tab.is_visible("Remove “Tower”?")
+  rename(other, "Tower", "Spire")
+  expect tab.count(css("dialog")) == 0 and shelf_shown(tab) == [("Spire", 0)]
+  tab.click("Remove Spire")
+  expect tab.is_visible("Remove “Spire”?")
+}
