@@ -261,3 +261,26 @@ test "Copy link and Remove close, and change nothing, if another tab renames the
   tab.click("Remove Spire")
   expect tab.is_visible("Remove “Spire”?")
 }
+
+test "whichever of a display's buttons was pressed, no text or link keeps a title that has gone" {
+  set_time_limit(2m)
+  (tab, other) = (open_game(heap_link), open_game())
+  tab.click(first_display)
+  var title = "Tower 0"
+  rename(other, "Heap", title)
+  for number in 1..=tab.count(css(".shelf li > button")) {
+    tab.click(css(".shelf li > button:nth-of-type({number})"))
+    next = "Tower {number}"
+    rename(other, title, next)
+    expect not tab.has_text(css("body"), title)
+    expect not tab.screen().contains(title.percent_encode())
+    tab.press("escape")
+    title = next
+  }
+
+  tab.click("Remove {title}")
+  other.click("Remove {title}")
+  other.click("Remove")
+  wait(100ms)
+  expect not tab.has_text(css("body"), title)
+}
