@@ -150,6 +150,8 @@ These must always hold:
   a reload, Back or Forward in a tab that missed the rename, since each tab remembers which display
   its links stood for. Opening a link that was copied earlier shelves a display of its own, with the
   title that the link holds.
+- If another tab renames a display while its link is showing, that box closes. Remove's question
+  takes the new title, and goes if another tab removes the display.
 - If two tabs change one display at the very same moment, as when one renames it just as the other
   earns its stars, the later save wins.
 

@@ -135,8 +135,8 @@ fn save(key: Str, entry: Shelved) {
 
 pub fn rename(key: Str, typed: Title) {
   entry = renamed(@shelved, key, typed)
-  if not can_save(key) { panic("only a display that has been read is listed") }
   if entry != @shelved[key] { note_dropped(key) }
+  if not can_save(key) { panic("only a display that has been read is listed") }
   save(key, entry)
 }
 

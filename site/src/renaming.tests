@@ -247,7 +247,7 @@ test "on a phone, a display is renamed by touch, and each of its buttons is with
   expect tab.value("Title") == "Tower"
 }
 
-test "Copy link and Remove close, and change nothing, if another tab renames the display" {
+test "if another tab renames a display, Copy link closes, and Remove's question takes the title" {
   (tab, other) = (open_game(heap_link), open_game())
   tab.click(each("Copy link", "Copy link to Heap"))
   rename(other, "Heap", "Tower")
@@ -257,9 +257,10 @@ test "Copy link and Remove close, and change nothing, if another tab renames the
   tab.click("Remove Tower")
   expect tab.is_visible("Remove “Tower”?")
   rename(other, "Tower", "Spire")
+  expect tab.texts(css("dialog h2")) == ["Remove “Spire”?"] and shelf_shown(tab) == [("Spire", 0)]
+  tab.click("Cancel")
   expect tab.count(css("dialog")) == 0 and shelf_shown(tab) == [("Spire", 0)]
-  tab.click("Remove Spire")
-  expect tab.is_visible("Remove “Spire”?")
+  expect tab.is_focused("Remove Spire")
 }
 
 test "whichever of a display's buttons was pressed, no text or link keeps a title that has gone" {

@@ -110,6 +110,13 @@ pub view CopyLinkButton(entry: Shelved, ...button) {
     }
   }
 
+  // The link that was copied has the old title.
+  task close_when_renamed {
+    restart on entry.display.title
+
+    @shown = none
+  }
+
   <button on.click={copy_link()} ...><Icon name={icons.link}/>"Copy link"</button>
   if @shown is some(address) {
     <dialog.Dialog class="sharing" aria-label="Send this display" on.close={@shown = none}>

@@ -29,6 +29,20 @@ pub view ShelfList() {
 view ShelfRow(id: Str, entry: Shelved) {
   live title = entry.display.title
   var is_renaming = false
+  var is_removing = false
+
+  // The question follows a rename in another tab, and goes with the row.
+  task ask_to_remove {
+    run while @is_removing
+    restart on @title
+
+    (question, detail) = ("Remove “{@title}”?", "Its stars go with it.")
+    if await dialog.confirm(question, detail: detail, accept: "Remove", is_destructive: true) {
+      game.unshelve(id)
+    }
+
+    @is_removing = false
+  }
 
   <li>
     <button
@@ -53,7 +67,7 @@ view ShelfRow(id: Str, entry: Shelved) {
     >
       <Icon name={icons.pencil}/>"Edit a copy"
     </button>
-    <button class="ghost" aria-label="Remove {@title}" on.click={ask_to_remove(id, @title)}>
+    <button class="ghost" aria-label="Remove {@title}" on.click={@is_removing = true}>
       <Icon name={icons.trash}/>"Remove"
     </button>
     if @is_renaming {
@@ -101,12 +115,3 @@ view RenameDialog(id: Str, title: Title, on.close) {
 }
 
 fn select_all(field: HTMLInputElement) { field.select() }
-
-action ask_to_remove(id: Text, title: Text) {
-  skip if running
-
-  (question, detail) = ("Remove “{title}”?", "Its stars go with it.")
-  if await dialog.confirm(question, detail: detail, accept: "Remove", is_destructive: true) {
-    game.unshelve(id)
-  }
-}
