@@ -8,7 +8,7 @@ It's a web page that draws on a 2D canvas, written in Stet. Stet's pages are exp
 one has only been tried in Chromium.
 
     stet run --watch    # serves it at http://127.0.0.1:8080, with Node 22.15 or later
-    stet test           # the page's tests need Chromium
+    stet test           # the page's tests need Chromium, and --scripts adds those in test/
     stet prove
     stet release        # writes the site to site/dist
 
@@ -260,6 +260,9 @@ game can't hang, or stop with an error.
 - Remove drops a display only after a yes. That rests on Stet's experimental model of a page. That
   it drops the one that was asked about, and that nothing else drops a display or saves over one,
   is only tested.
+- A display is saved only if the browser's latest read of the shelf worked, and never over one that
+  couldn't be read. That's proved of the one function that saves displays, and rests on the same
+  model. That nothing goes around that function, and what the page says meanwhile, is only tested.
 
 ## What's only tested
 
@@ -289,12 +292,19 @@ game can't hang, or stop with an error.
   two tabs, reloads and a phone's screen.
 - Building, trials, the shelf, renaming and links are played in the browser, by pointer, touch and
   keyboard. The card is measured against the widest display in 18 sizes of window.
+- A read of the shelf is made to fail in three ways, and what's saved is read back afterwards.
+- No reload, Back or Forward changes the shelf, after displays are opened, renamed and removed at
+  random, even in a tab that has forgotten its links. That needs the browser to report such a load
+  as a reload or a step through its history, as Chromium does for a restored tab.
+- The picture is measured on 84 sideways screens, and three are played by touch. The contrast of
+  each label is measured in forced colors, light and dark. Phones and forced colors are emulated.
 
 The sounds are played in the tests, but nobody has listened to them.
 
 ## The code
 
-It's all in site/src.
+It's all in site/src. The scripts in test/ drive the built site, for what Stet's page tests can't
+set up: a read that fails, and forced colors.
 
 | Files | What they hold |
 |-|-|

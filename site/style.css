@@ -30,6 +30,7 @@ aside, .play, .throwing { display: grid; gap: 0.75rem }
 
 .play, .picture { position: relative }
 .play { container-type: inline-size }
+.play .alert { margin: 0 }
 
 canvas {
   display: block;
