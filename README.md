@@ -73,8 +73,8 @@ Where the brief was silent:
 - The card never covers a tomato. Where there's no room for it beside the pyramid, it goes under the
   picture.
 - On a phone, either way up, every control can be reached without throwing a tomato. A swipe on the
-  picture is a pull, so on any sideways screen from 568 by 320 up, the whole picture fits, and beside
-  it are at least 80 pixels where a swipe scrolls.
+  picture is a pull, so on any sideways screen from 568 by 320 up, the whole picture fits, and
+  beside it are at least 80 pixels where a swipe scrolls.
 - Slow replay, Next display and Try again bring the whole picture into view, and scroll nothing if
   it's already there.
 - An earned star is solid, and an unearned one is an outline. With the system's forced colors, light
