@@ -94,6 +94,18 @@ await runTests({
     await expectOpen(tab, "Heap", 1)
   },
 
+  async "the twelve still earn their stars after a bad load, with no warning"(openTab) {
+    const tab = await openTab()
+    await tab.visit(heap)
+    await tab.visit("/", badLoad)
+    deepEqual(await warnings(tab), [unread])
+    await tab.throwEach("Medium 32/60")
+    await tab.reload()
+    await expectOpen(tab, "2. The Far End", 1)
+    deepEqual((await tab.texts(".levels .stars"))[0], "★★★")
+    deepEqual(await shelf(tab), [["Heap", 0]])
+  },
+
   async "an old link, after a bad load, doesn't undo a rename"(openTab) {
     const tab = await withThreeStars(openTab)
     await rename(tab, "Heap", "Tower")

@@ -37,6 +37,18 @@ test "nothing is counted, and nothing more can be thrown, until the display sett
   expect tab.is_enabled("Throw")
 }
 
+test "the grocer holds his breath while a throw is in the air, and says if it didn't stay" {
+  tab = open_game()
+  tab.click("Small, 1 left")
+  set_aim(tab, 53, 100)
+  tab.click("Throw")
+  wait(100ms)
+  expect remark(tab) == "Steady… steady…"
+  wait_for_verdict(tab)
+  expect remark(tab) == "Fern didn't stay."
+  expect score(tab) == ["5 of 6", "2 of 3", "1 on show", "1 (par 1)"]
+}
+
 test "too hard a throw makes a new problem" {
   tab = open_game()
   throw(tab, 17, 100)

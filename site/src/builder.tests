@@ -1,7 +1,8 @@
 import test_tabs { BrowserTab, css, wait }
 import ./helpers {
   aim_shown, build, card, score, stars_in, throw, throw_each, try_soft_spot, color_at, draft_basket,
-  draft_rows, is_brown, is_ripe, open_game, pixel_of, place, set_aim,
+  draft_rows, is_brown, is_ripe, open_game, pixel_of, place, set_aim, shelf_shown, soft_spot_link,
+  visit,
 }
 
 with test_tabs
@@ -88,6 +89,18 @@ test "going to build in the middle of a throw earns nothing" {
   tab.click("Build a display")
   wait(10s)
   expect tab.count(css(".earned")) == 0
+}
+
+test "opening a link and playing it leaves the draft alone" {
+  tab = open_builder()
+  tab.type("Title", "Mine")
+  build(tab, "x-oo-ooo")
+  visit(tab, soft_spot_link)
+  throw_each(tab, [(:large, 18, 35)])
+  tab.click("Build a display")
+  expect tab.value("Title") == "Mine"
+  expect draft_rows(tab) == "x-oo-ooo" and draft_basket(tab) == ["0", "1", "0"]
+  expect tab.address() == "/" and shelf_shown(tab) == [("Soft Spot", 0)]
 }
 
 test "a saved draft that isn't a pyramid is ignored" {

@@ -56,6 +56,18 @@ test "a rename that's refused, cancelled or the same changes nothing" {
   expect shelf_shown(tab) == [("Heap", 0)]
 }
 
+test "a click outside the question closes it, and forgets what was typed" {
+  tab = open_game(heap_link)
+  tab.click("Rename Heap")
+  tab.type("Title", "Tower")
+  tab.point_at(css("dialog"), -20.0, -20.0)
+  tab.pointer_down()
+  tab.pointer_up()
+  expect not is_asking(tab) and shelf_shown(tab) == [("Heap", 0)] and tab.address() == heap_link
+  tab.click("Rename Heap")
+  expect tab.value("Title") == "Heap"
+}
+
 test "a new title is cut off at 30, shown as plain text, and kept apart from the twelve's" {
   tab = open_game(heap_link)
   tab.click(first_display)
@@ -189,6 +201,18 @@ test "a rename that can't be saved costs no stars, and leaves no second display 
   expect shelf_shown(tab) == [("Tower", 3)]
   reload(tab)
   expect shelf_shown(tab) == [("Heap", 3)]
+}
+
+test "the question keeps what was typed if another tab renames the display" {
+  (tab, other) = (open_game(heap_link), open_game())
+  tab.click("Rename Heap")
+  tab.type("Title", "Spire")
+  rename(other, "Heap", "Tower")
+  expect shelf_shown(tab) == [("Tower", 0)] and is_asking(tab) and tab.value("Title") == "Spire"
+  tab.click("Save")
+  wait(100ms)
+  expect shelf_shown(tab) == [("Spire", 0)] and shelf_shown(other) == [("Spire", 0)]
+  expect tab.address() == heap_link.replace("Heap", "Spire")
 }
 
 test "the question goes if another tab removes the display" {

@@ -1,7 +1,7 @@
 import test_tabs { css, wait }
 import ./helpers {
-  aim_shown, card, heap_link, open_game, room_for_fruit, score, stars_in, throw, throw_as_hinted,
-  throw_each, wait_for_verdict,
+  aim_shown, card, heading, heap_link, open_game, reload, room_for_fruit, score, stars_in, throw,
+  throw_as_hinted, throw_each, wait_for_verdict,
 }
 import ./tomato { Girth }
 
@@ -19,6 +19,19 @@ test "the hints mend every display in turn, in the browser's own arithmetic" {
 
   expect tab.is_visible("21 sound tomatoes and 6 complete rows, in 4 throws.")
   expect tab.is_visible("That was the last display. You have 36 of 36 stars.")
+}
+
+test "the last display's card adds up the stars, and play then resumes at the first" {
+  set_time_limit(2m)
+  tab = open_game()
+  best = levels[..11].map(level => "\"{level.title}\":2").join(",")
+  tab.store(:local, "progress", "\{\"best\":\{{best}}}")
+  reload(tab)
+  expect heading(tab) == "12. The Harvest Show"
+  for _ in 0..4 { throw_as_hinted(tab) }
+  expect card(tab).last() == "That was the last display. You have 25 of 36 stars."
+  reload(tab)
+  expect heading(tab) == "1. Top of the Heap"
 }
 
 test "the best result is kept through a worse one and a reload" {

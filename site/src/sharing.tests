@@ -177,6 +177,26 @@ test "nor does a tab that's restored without what it remembered, whichever title
   expect shelf_shown(other).is_empty() and has_resumed(tab)
 }
 
+test "Back opens a display that was removed and kept again, and doesn't shorten its par" {
+  set_time_limit(2m)
+  tab = open_game(heap_link)
+  throw_each(tab, [(:medium, 32, 60)])
+  expect shelf_shown(tab) == [("Heap", 3)]
+  visit(tab, soft_spot_link)
+  tab.click("Edit a copy of Heap")
+  remove(tab, "Heap")
+  tab.click("Try it")
+  throw_each(tab, [(:small, 5, 5), (:medium, 32, 60)])
+  tab.click("Keep it")
+  wait(100ms)
+  expect shelf_shown(tab) == [("Soft Spot", 0), ("Heap", 0)] and throws_shown(tab) == "0 (par 2)"
+
+  tab.back()
+  wait(100ms)
+  expect tab.address() == heap_link and heading(tab) == "Heap" and throws_shown(tab) == "0 (par 2)"
+  expect shelf_shown(tab) == [("Soft Spot", 0), ("Heap", 0)]
+}
+
 test "a reload still opens a link that couldn't be saved, and still refuses a bad one" {
   tab = open_game()
   tab.set_storage_full(true)

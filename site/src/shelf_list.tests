@@ -2,8 +2,8 @@ import test_tabs { BrowserTab, css, open_blank_tab, wait }
 import ./filling
 import ./helpers {
   big_link, build, card, draft_basket, draft_rows, pixel_of, visit, wait_for_verdict, copy_link,
-  soft_spot_link, heading, heap_link, open_game, score, shelf_shown, soft_spot_solution, stars_in,
-  throw, throw_as_hinted, throw_each, try_soft_spot,
+  soft_spot_link, heading, heap_link, open_game, reload, score, shelf_shown, soft_spot_solution,
+  stars_in, throw, throw_as_hinted, throw_each, try_soft_spot,
 }
 import ./stand { Stand }
 
@@ -188,4 +188,24 @@ test "a saved display that this version can't read is left as it is" {
   wait(100ms)
   expect stars_in(tab, ".result") == 3 and tab.stored_file("shelf/{display}")?.text() == saved
   expect tab.texts(css(".shelf p")) == ["Your displays couldn't be read. Reload to try again."]
+}
+
+test "beside a display that can't be read, whose link plays unsaved, the rest still earn stars" {
+  set_time_limit(2m)
+  display = `{"title":"Heap","rows":[["bruised"],["ordinary","ordinary"],["ordinary","ordinary","ordinary"]],"basket":{"small":1,"medium":2,"large":1}}`
+  unread = "Your displays couldn't be read. Reload to try again."
+  tab = open_game(soft_spot_link)
+  tab.store_file("shelf/{display}", `{"stars":3,"from":"a later version"}`.bytes)
+  visit(tab, heap_link)
+  expect heading(tab) == "Heap" and tab.is_enabled("Throw")
+  expect tab.texts(css(".play .alert")) == ["What you earn or keep here won't be saved."]
+  expect not tab.has_text(css(".round-buttons"), "Copy link")
+  expect tab.texts(css(".shelf p")) == [unread] and shelf_shown(tab) == [("Soft Spot", 0)]
+
+  tab.click(css(".shelf .open"))
+  expect tab.count(css(".play .alert")) == 0 and tab.has_text(css(".round-buttons"), "Copy link")
+  for _ in 0..2 { throw_as_hinted(tab) }
+  wait(100ms)
+  reload(tab)
+  expect tab.texts(css(".shelf p")) == [unread] and shelf_shown(tab) == [("Soft Spot", 3)]
 }
