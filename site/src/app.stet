@@ -13,7 +13,7 @@ import ./shelf_list { ShelfList }
 import ./sound
 import ./stage { Stage }
 
-// A display and its stars are only dropped once the player has said yes.
+// A display and its stars are only removed once the player has said yes.
 claim before game.unshelve(_) { dialog.confirm returned true }
 
 view Page() {

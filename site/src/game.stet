@@ -1,5 +1,4 @@
 // The state of the game, and everything that a player can do to it.
-import json { Json }
 import storage
 import ./aim { Aim, max_height }
 import ./display { Display, Title }
@@ -8,6 +7,7 @@ import ./forecast { Forecast, forecast }
 import ./frames
 import ./level { Level }
 import ./levels { levels }
+import ./link_memory
 import ./playback
 import ./progress { Progress }
 import ./round { Round, Stars }
@@ -28,13 +28,6 @@ pub live is_shelf_saved = @saved_shelf.is_saved
 // Unless the latest read worked, `shelved` may lack a display or its best stars.
 pub live is_shelf_read = not @saved_shelf.is_loading and not @saved_shelf.is_unavailable
 pub live has_unread_displays = @saved_shelf.is_unavailable or not @saved_shelf.unreadable.is_empty()
-
-// Each display that has been removed, and each as it was before a rename. Its link may still be in
-// the history of any tab, even one that's closed.
-data Dropped { displays: List<Display> = [] }
-Dropped is Json
-
-live dropped = storage.slot("dropped", Dropped {}, shows_notice: false)
 
 // What's on the stall. A display is `unsaved` if it came while the shelf couldn't be read.
 pub type Showing =
@@ -135,27 +128,14 @@ fn save(key: Str, entry: Shelved) {
 
 pub fn rename(key: Str, typed: Title) {
   entry = renamed(@shelved, key, typed)
-  if entry != @shelved[key] { note_dropped(key) }
+  if entry != @shelved[key] { link_memory.retire(@shelved[key].display) }
   if not can_save(key) { panic("only a display that has been read is listed") }
   save(key, entry)
 }
 
 pub fn unshelve(key: Str) {
-  note_dropped(key)
+  if @shelved.get(key) is some(entry) { link_memory.retire(entry.display) }
   @saved_shelf.remove(key)
-}
-
-fn note_dropped(key: Str) {
-  display = copy (@shelved.get(key)?.display else return)
-  @dropped.change(it => if not it.displays.has(display) { it.displays.push(copy display) })
-}
-
-pub fn was_dropped(display: Display) -> Bool { @dropped.value.displays.has(display) }
-
-pub fn forget_dropped(display: Display) {
-  if was_dropped(display) {
-    @dropped.change(it => it.displays.retain(other => other != display))
-  }
 }
 
 // It may have been removed in another tab.

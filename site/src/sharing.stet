@@ -1,27 +1,19 @@
 // Sending a display as a link, and opening one that was sent.
 import browser
 import icons { Icon }
-import json { Json }
 import router
-import storage
 import widgets/dialog
 import widgets/toasts
 import ./display { Display }
 import ./game { Showing }
 import ./link { Link, is_meant_as_link }
+import ./link_memory
 import ./shelf { Shelved, key_for }
 
 live query = Text(router.url.cut('#').0.cut('?').1 else "")
 
 // The display that the address holds, if any.
 var linked: Showing? = none
-
-// The shelf's key for each link that has been in this tab's address. A tab that's asleep, or away
-// on another page, misses a rename, and is loaded again with the old title in its address.
-data Seen { keys: Map<Text, Text> = Map() }
-Seen is Json
-
-live seen = storage.slot("links", Seen {}, area: :tab, shows_notice: false)
 
 // Whether the page was reloaded, or reached by Back or Forward.
 fn is_revisit() -> Bool {
@@ -34,7 +26,7 @@ task open_link {
 
   if not is_meant_as_link(@query) { return }
   sent = Link.read(@query) else return refuse_link()
-  if is_revisit() and @seen.value.keys.get(@query) is some(key) and game.shelved.has(key) {
+  if is_revisit() and link_memory.key_seen_for(@query) is some(key) and game.shelved.has(key) {
     game.open(:shelved(key))
   } else if is_revisit() and has_left_shelf(sent.display) {
     return router.replace("/")
@@ -43,7 +35,9 @@ task open_link {
   }
 
   @linked = game.showing
-  if not is_revisit() { forget_past(sent.display) }
+
+  // A link that's opened afresh is wanted again. If it can't be saved now, a reload will shelve it.
+  if not is_revisit() { link_memory.forget(@query, sent.display) }
 }
 
 fn refuse_link() {
@@ -55,18 +49,11 @@ fn refuse_link() {
 fn has_left_shelf(display: Display) -> Bool {
   game.is_shelf_read
     and not game.shelved.has(key_for(game.shelved, display))
-    and (game.was_dropped(display) or @seen.value.keys.has(@query))
-}
-
-// A link that's opened afresh is wanted again. If it can't be saved now, a reload will shelve it.
-fn forget_past(display: Display) {
-  opened = copy @query
-  @seen.change(it => _ = it.keys.swap_remove(opened))
-  game.forget_dropped(display)
+    and (link_memory.is_retired(display) or link_memory.key_seen_for(@query) is not none)
 }
 
 // Left in the address, a link would take over the next reload.
-task drop_link_on_leaving {
+task clear_address_on_leaving {
   run while @linked is not none and @linked != game.showing
 
   router.replace("/")
@@ -83,7 +70,7 @@ task keep_link_current {
   entry = game.shelved.get(key) else return
   is_current = Link.read(@query)?.display == entry.display
   current = if is_current { copy @query } else { query_for(entry) }
-  @seen.change(it => it.keys[current] = key)
+  link_memory.note_seen(current, key)
   if not is_current {
     router.replace(Href.on_this_site("/?{current}") else panic("it's a path"))
   }
