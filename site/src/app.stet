@@ -9,12 +9,13 @@ import ./keys
 import ./remarks
 import ./replay
 import ./results { LevelRow, ResultCard }
+import ./saved_shelf
 import ./shelf_list { ShelfList }
 import ./sound
 import ./stage { Stage }
 
 // A display and its stars are only removed once the player has said yes.
-claim before game.unshelve(_) { dialog.confirm returned true }
+claim before saved_shelf.remove(_) { dialog.confirm returned true }
 
 view Page() {
   <main on.keydown={if game.showing != :draft { keys.press(event) }}>
@@ -42,13 +43,23 @@ view Play() {
     <Stage/>
     <p class="remark" role="status">{remarks.remark_on(game.round)}</p>
     if not replay.is_playing and game.round.stars() is some(stars) { <ResultCard stars={stars}/> }
-    if game.will_go_unsaved {
-      <p class="alert warning" role="alert">"What you earn or keep here won't be saved."</p>
-    }
+    <UnsavedWarning/>
   </div>
   <aside>
     <Chalkboard/>
     <ThrowControls/>
     <RoundButtons/>
   </aside>
+}
+
+view UnsavedWarning() {
+  live is_needed = match game.showing {
+    :unsaved(_) => true
+    :shelved(_) | :trial(_) => saved_shelf.reading == :failed
+    :one_of_twelve(_) | :draft => false
+  }
+
+  if @is_needed {
+    <p class="alert warning" role="alert">"What you earn or keep here won't be saved."</p>
+  }
 }

@@ -127,7 +127,7 @@ pub view RoundButtons() {
       <Icon name={icons.hammer}/>
       if game.is_trial { "Back to building" } else { "Build a display" }
     </button>
-    if game.showing is :shelved(key) and game.shelved.get(key) is some(entry) {
+    if game.shelf_entry is some(entry) {
       <CopyLinkButton entry={entry}/>
     }
   </div>

@@ -1,17 +1,17 @@
-// The state of the game, and everything that a player can do to it.
+// What's on the stall, the round that's being played on it, and the aim.
 import storage
 import ./aim { Aim, max_height }
-import ./display { Display, Title }
+import ./display { Display }
 import ./effects
 import ./forecast { Forecast, forecast }
 import ./frames
 import ./level { Level }
 import ./levels { levels }
-import ./link_memory
 import ./playback
 import ./progress { Progress }
 import ./round { Round, Stars }
-import ./shelf { Shelf, Shelved, key_for, renamed, shelve }
+import ./saved_shelf
+import ./shelf { Shelved, shelve }
 import ./sound
 import ./tomato { Girth }
 import ./vector { Vector }
@@ -20,16 +20,7 @@ live saved = storage.slot("progress", Progress {})
 pub live progress = @saved.value
 pub live total_stars = levels.sum(level => Int(@progress.stars_for(level.title)))
 
-live saved_shelf = storage.records<Shelved>("shelf")
-pub live shelved: Shelf = @saved_shelf.all
-pub live is_shelf_loading = @saved_shelf.is_loading
-pub live is_shelf_saved = @saved_shelf.is_saved
-
-// Unless the latest read worked, `shelved` may lack a display or its best stars.
-pub live is_shelf_read = not @saved_shelf.is_loading and not @saved_shelf.is_unavailable
-pub live has_unread_displays = @saved_shelf.is_unavailable or not @saved_shelf.unreadable.is_empty()
-
-// What's on the stall. A display is `unsaved` if it came while the shelf couldn't be read.
+// A display is `unsaved` if it came while the shelf, or its own place there, couldn't be read.
 pub type Showing =
   | one_of_twelve(index: Int)
   | shelved(key: Text)
@@ -44,18 +35,13 @@ pub var round = Round(level_for(@showing))
 
 pub live is_trial = @showing is :trial(_)
 
-pub live will_go_unsaved = match @showing {
-  :unsaved(_) => true
-  :shelved(_) | :trial(_) => @saved_shelf.is_unavailable
-  :one_of_twelve(_) | :draft => false
+pub live shelf_entry: Shelved? = match @showing {
+  :shelved(key) => saved_shelf.entries.get(key)
+  else => none
 }
 
 // A shelved display can be renamed in the middle of its round.
-pub live title: Text = if @showing is :shelved(key) and @shelved.get(key) is some(entry) {
-  entry.display.title
-} else {
-  @round.level.title
-}
+pub live title: Text = @shelf_entry?.display.title else @round.level.title
 
 // The aim outlasts a throw and a fresh start, so that a player can correct it a little at a time.
 pub var chosen_aim = Aim { girth: :medium, height: 18, strength: 40 }
@@ -75,7 +61,7 @@ pub live outlook: Forecast? = if @ready_aim is some(aim) {
 fn level_for(wanted: Showing) -> Level {
   match wanted {
     :one_of_twelve(index) => levels[index]
-    :shelved(key) => @shelved[key].level()
+    :shelved(key) => saved_shelf.entries[key].level()
     :unsaved(entry) => entry.level()
     :draft => levels[0]
     :trial(display) => display.level("Show me that it can be mended, and you can keep it.", [])
@@ -96,51 +82,20 @@ pub fn open_in_view(wanted: Showing) {
 
 pub fn start_again() { open(@showing) }
 
-// Returns false, and changes nothing, unless the throws mend the display.
-pub fn shelve_and_open(display: Display, throws: [Aim]) -> Bool {
-  entry = shelve(@shelved, display, throws) else return false
-  key = key_for(@shelved, display)
-  if can_save(key) {
-    save(key, entry)
-    open(:shelved(key))
-  } else {
-    open(:unsaved(entry))
-  }
-
-  true
+// It's saved to the shelf if it can be, and played either way.
+pub fn keep_and_open(entry: Shelved) {
+  open(if saved_shelf.add(entry) is some(key) { :shelved(key) } else { :unsaved(entry) })
 }
 
 pub fn keep_trial() {
-  :trial(display) = copy @showing else return
-  if not shelve_and_open(display, copy @round.throws) { panic("a trial plays the same way twice") }
-}
-
-fn can_save(key: Str) -> Bool { @is_shelf_read and not @saved_shelf.unreadable.has(key) }
-
-// Saving an entry that hasn't changed could undo what another tab has just done to it.
-fn save(key: Str, entry: Shelved) {
-  // Nothing is ever saved over what hasn't been read.
-  proved require not @saved_shelf.is_loading and not @saved_shelf.is_unavailable
-  proved require not @saved_shelf.unreadable.has(key)
-
-  if @shelved.get(key) != entry { @saved_shelf.set(key, entry) }
-}
-
-pub fn rename(key: Str, typed: Title) {
-  entry = renamed(@shelved, key, typed)
-  if entry != @shelved[key] { link_memory.retire(@shelved[key].display) }
-  if not can_save(key) { panic("only a display that has been read is listed") }
-  save(key, entry)
-}
-
-pub fn unshelve(key: Str) {
-  if @shelved.get(key) is some(entry) { link_memory.retire(entry.display) }
-  @saved_shelf.remove(key)
+  :trial(display) = @showing else return
+  entry = shelve(saved_shelf.entries, display, @round.throws)
+  keep_and_open(entry else panic("a trial plays the same way twice"))
 }
 
 // It may have been removed in another tab.
 task leave_what_was_removed {
-  run while @showing is :shelved(key) and not @shelved.has(key)
+  run while @showing is :shelved(key) and not saved_shelf.entries.has(key)
 
   open(@resuming)
 }
@@ -201,11 +156,7 @@ fn finish(stars: Stars) {
   if stars >= 2 { effects.celebrate(@round.pile.stand) }
   match @showing {
     :one_of_twelve(index) => @saved.change(it => it.record(levels[index].title, stars))
-    :shelved(key) => {
-      var entry = copy (@shelved.get(key) else return)
-      entry.record(stars)
-      if can_save(key) { save(key, entry) }
-    }
+    :shelved(key) => saved_shelf.record_stars(key, stars)
     :unsaved(_) | :draft | :trial(_) => {}
   }
 }

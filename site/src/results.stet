@@ -3,6 +3,7 @@ import icons { Icon }
 import ./game
 import ./levels { levels }
 import ./round { Stars }
+import ./saved_shelf
 
 table headline(stars: Stars) -> Str {
   3    => "A perfect swap!"
@@ -44,7 +45,7 @@ pub view ResultCard(stars: Stars) {
       <button
         class="primary"
         autofocus
-        disabled={not game.is_shelf_read}
+        disabled={not saved_shelf.reading.has_worked}
         on.click={game.keep_trial()}
       >
         "Keep it"

@@ -8,7 +8,8 @@ import ./display { Display }
 import ./game { Showing }
 import ./link { Link, is_meant_as_link }
 import ./link_memory
-import ./shelf { Shelved, key_for }
+import ./saved_shelf
+import ./shelf { Shelved, key_for, shelve }
 
 live query = Text(router.url.cut('#').0.cut('?').1 else "")
 
@@ -22,16 +23,19 @@ fn is_revisit() -> Bool {
 }
 
 task open_link {
-  run while not game.is_shelf_loading
+  run while saved_shelf.reading != :pending
 
   if not is_meant_as_link(@query) { return }
   sent = Link.read(@query) else return refuse_link()
-  if is_revisit() and link_memory.key_seen_for(@query) is some(key) and game.shelved.has(key) {
+  if is_revisit()
+      and link_memory.key_seen_for(@query) is some(key)
+      and saved_shelf.entries.has(key) {
     game.open(:shelved(key))
   } else if is_revisit() and has_left_shelf(sent.display) {
     return router.replace("/")
-  } else if not game.shelve_and_open(sent.display, sent.throws) {
-    return refuse_link()
+  } else {
+    entry = shelve(saved_shelf.entries, sent.display, sent.throws) else return refuse_link()
+    game.keep_and_open(entry)
   }
 
   @linked = game.showing
@@ -47,8 +51,8 @@ fn refuse_link() {
 // Being off the shelf isn't enough, since the link's first load may have failed before it was
 // saved.
 fn has_left_shelf(display: Display) -> Bool {
-  game.is_shelf_read
-    and not game.shelved.has(key_for(game.shelved, display))
+  saved_shelf.reading.has_worked
+    and not saved_shelf.entries.has(key_for(saved_shelf.entries, display))
     and (link_memory.is_retired(display) or link_memory.key_seen_for(@query) is not none)
 }
 
@@ -63,11 +67,11 @@ task clear_address_on_leaving {
 // With its old title, a link would shelve that one again at the next reload. So would one with a
 // new title that hasn't been saved.
 task keep_link_current {
-  run while @linked == game.showing and game.is_shelf_saved
+  run while @linked == game.showing and not saved_shelf.has_unwritten_changes
   restart on game.title
 
   :shelved(key) = game.showing else return
-  entry = game.shelved.get(key) else return
+  entry = saved_shelf.entries.get(key) else return
   is_current = Link.read(@query)?.display == entry.display
   current = if is_current { copy @query } else { query_for(entry) }
   link_memory.note_seen(current, key)

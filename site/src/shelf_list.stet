@@ -7,20 +7,23 @@ import ./display { Title, fit_title }
 import ./draft
 import ./game
 import ./results { StarRow }
+import ./saved_shelf
 import ./sharing { CopyLinkButton }
 import ./shelf { Refusal, Shelved, oldest_first }
 
 pub view ShelfList() {
   <section class="shelf" aria-label="Your displays" tabindex="-1">
     <h2>"Your displays"</h2>
-    if game.has_unread_displays {
+    if saved_shelf.reading is :failed | :partial {
       <p class="danger" role="alert">"Your displays couldn't be read. Reload to try again."</p>
-    } else if game.shelved.is_empty() and game.is_shelf_read {
+    } else if saved_shelf.reading == :whole and saved_shelf.entries.is_empty() {
       <p class="muted">"None yet. Build one and keep it, or open a friend's link."</p>
     }
-    if game.is_shelf_read {
+    if saved_shelf.reading.has_worked {
       <ul>
-        for (id, entry) in oldest_first(game.shelved) key id { <ShelfRow id={id} entry={entry}/> }
+        for (id, entry) in oldest_first(saved_shelf.entries) key id {
+          <ShelfRow id={id} entry={entry}/>
+        }
       </ul>
     }
   </section>
@@ -38,7 +41,7 @@ view ShelfRow(id: Str, entry: Shelved) {
 
     (question, detail) = ("Remove “{@title}”?", "Its stars go with it.")
     if await dialog.confirm(question, detail: detail, accept: "Remove", is_destructive: true) {
-      game.unshelve(id)
+      saved_shelf.remove(id)
     }
 
     @is_removing = false
@@ -81,7 +84,7 @@ view RenameDialog(id: Str, title: Title, on.close) {
   var refusal: Refusal? = none
 
   fn save() {
-    game.rename(id, @typed) catch why {
+    saved_shelf.rename(id, @typed) catch why {
       @refusal = why
       return
     }
