@@ -4,7 +4,6 @@ import icons { Icon }
 import router
 import widgets/dialog
 import widgets/toasts
-import ./display { Display }
 import ./game { Showing }
 import ./link { Link, is_meant_as_link }
 import ./link_memory
@@ -16,44 +15,57 @@ live query = Text(router.url.cut('#').0.cut('?').1 else "")
 // The display that the address holds, if any.
 var linked: Showing? = none
 
-// Whether the page was reloaded, or reached by Back or Forward.
-fn is_revisit() -> Bool {
-  loads = window.performance.get_entries_by_type("navigation")
-  loads.any(load => load.as<PerformanceNavigationTiming>()?.type is some(:reload | :back_forward))
+// What becomes of the link that the page is loaded with. One that's let go just leaves the address.
+type Fate = open_shelved(key: Text) | shelve(Shelved) | let_go | refuse
+
+// A link that's opened afresh asks for its display. On a revisit it was only left in the tab's
+// history, so it mustn't undo a rename or a removal that has happened since.
+fn fate_of(link_query: Str, is_revisit: Bool) -> Fate {
+  sent = Link.read(link_query) else return :refuse
+  entries = saved_shelf.entries
+  if is_revisit {
+    seen_key = link_memory.key_seen_for(link_query)
+    if seen_key is some(key) and entries.has(key) { return :open_shelved(key) }
+
+    // Being off the shelf isn't enough, since the link's first load may not have been able to save.
+    was_shelved = seen_key is not none or link_memory.is_retired(sent.display)
+    is_off_shelf =
+      saved_shelf.reading.has_worked and not entries.has(key_for(entries, sent.display))
+    if was_shelved and is_off_shelf { return :let_go }
+  }
+
+  :shelve(shelve(entries, sent.display, sent.throws) else return :refuse)
 }
 
 task open_link {
   run while saved_shelf.reading != :pending
 
   if not is_meant_as_link(@query) { return }
-  sent = Link.read(@query) else return refuse_link()
-  if is_revisit()
-      and link_memory.key_seen_for(@query) is some(key)
-      and saved_shelf.entries.has(key) {
-    game.open(:shelved(key))
-  } else if is_revisit() and has_left_shelf(sent.display) {
-    return router.replace("/")
-  } else {
-    entry = shelve(saved_shelf.entries, sent.display, sent.throws) else return refuse_link()
-    game.keep_and_open(entry)
+  is_revisit = came_by_reload_or_history()
+  match fate_of(@query, is_revisit) {
+    :open_shelved(key) => {
+      game.open(:shelved(key))
+      @linked = game.showing
+    }
+    :shelve(entry) => {
+      game.keep_and_open(entry)
+      @linked = game.showing
+
+      // It's wanted again. So if it couldn't be saved just now, a reload has to shelve it.
+      if not is_revisit { link_memory.forget(@query, entry.display) }
+    }
+    :let_go => router.replace("/")
+    :refuse => {
+      message = "That link doesn't hold a display that can be mended."
+      toasts.show(message, kind: :error, duration: 0s)
+    }
   }
-
-  @linked = game.showing
-
-  // A link that's opened afresh is wanted again. If it can't be saved now, a reload will shelve it.
-  if not is_revisit() { link_memory.forget(@query, sent.display) }
 }
 
-fn refuse_link() {
-  toasts.show("That link doesn't hold a display that can be mended.", kind: :error, duration: 0s)
-}
-
-// Being off the shelf isn't enough, since the link's first load may have failed before it was
-// saved.
-fn has_left_shelf(display: Display) -> Bool {
-  saved_shelf.reading.has_worked
-    and not saved_shelf.entries.has(key_for(saved_shelf.entries, display))
-    and (link_memory.is_retired(display) or link_memory.key_seen_for(@query) is not none)
+// Chromium reports a restored tab as one of these too.
+fn came_by_reload_or_history() -> Bool {
+  loads = window.performance.get_entries_by_type("navigation")
+  loads.any(load => load.as<PerformanceNavigationTiming>()?.type is some(:reload | :back_forward))
 }
 
 // Left in the address, a link would take over the next reload.
