@@ -1,7 +1,7 @@
 import test_tabs { BrowserTab, css, wait }
 import ./helpers {
-  aim_shown, color_at, is_brown, is_ripe, is_white, open_game, remark, score, set_aim, throw,
-  wait_for_verdict,
+  aim_shown, color_at, is_brown, is_ripe, is_white, open_game, reload, remark, score, set_aim,
+  throw, wait_for_verdict,
 }
 
 with test_tabs
@@ -171,7 +171,7 @@ test "the sentence, the line and the ring are red for a tomato that isn't the ha
 test "the sound stays off after a reload" {
   tab = open_game()
   tab.click("Turn sound off")
-  tab.reload()
+  reload(tab)
   expect tab.is_visible("Turn sound on")
 }
 

@@ -1,8 +1,8 @@
 import test_tabs { BrowserTab, css, wait }
 import ./helpers {
-  aim_shown, build, card, score, stars_in, throw, throw_each, try_soft_spot, color_at, draft_basket,
-  draft_rows, is_brown, is_ripe, open_game, pixel_of, place, set_aim, shelf_shown, soft_spot_link,
-  visit,
+  aim_shown, build, card, color_at, draft_basket, draft_rows, is_brown, is_ripe, open_game,
+  pixel_of, place, reload, score, set_aim, shelf_shown, soft_spot_link, stars_in, throw, throw_each,
+  try_soft_spot, visit,
 }
 
 with test_tabs
@@ -20,7 +20,7 @@ test "the draft begins plain, and its changes outlast a reload" {
   tab.type("Title", "Soft ")
   tab.click("Add a large tomato")
   build(tab, "g-vx-fso")
-  tab.reload()
+  reload(tab)
   tab.click("Build a display")
   expect draft_rows(tab) == "g-vx-fso" and draft_basket(tab) == ["0", "1", "1"]
   expect tab.value("Title") == "Soft "
@@ -148,7 +148,7 @@ test "a trial earns no star, and its throws don't change the draft" {
   ]
   expect tab.count(css(".result .stars")) == 0 and tab.texts(css(".result button")) == ["Try again"]
   tab.click("Back to building")
-  tab.reload()
+  reload(tab)
   tab.click("Build a display")
   expect draft_rows(tab) == "g-vx-ooo" and draft_basket(tab) == ["1", "0", "1"]
 }

@@ -1,5 +1,5 @@
 import ./aim { max_height }
-import ./levels { levels }
+import ./levels { LevelIndex, levels }
 import ./tomato { Girth }
 
 test "a throw goes where it's forecast to, and hits at least as hard" (aim: Aim) {
@@ -112,7 +112,6 @@ test "the forecast has every contact of a gentle first blow, and no later one" {
   }
 }
 
-type LevelIndex = Int where 0 <= it < levels.size
 type Aims = List<Aim> where it.size <= 4
 
 test "the warning is true of every throw in a round" (index: LevelIndex, aims: Aims) {

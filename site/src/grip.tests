@@ -1,6 +1,6 @@
-import test_tabs { BrowserTab, css, open_blank_tab, wait }
+import test_tabs { BrowserTab, css, wait }
 import ./helpers {
-  aim_shown, open_game, pixel_of, point_at, remark, throws_shown, wait_for_verdict,
+  aim_shown, open_game, open_on_phone, pixel_of, point_at, remark, throws_shown, wait_for_verdict,
 }
 
 with test_tabs
@@ -53,10 +53,7 @@ test "a throw from the keyboard in the middle of a pull isn't made twice" {
 }
 
 test "a second finger doesn't disturb a pull, and an interrupted touch throws nothing" {
-  tab = open_blank_tab()
-  tab.add_touch_screen()
-  tab.visit("/")
-  wait(100ms)
+  tab = open_on_phone(1280, 800)
   (start, good) = (pixel_of(tab, 3, -8.0, 7.0), pixel_of(tab, 3, good_x, good_y))
   tab.finger_down(css("canvas"), start.x, start.y)
   tab.finger_move(css("canvas"), good.x, good.y)

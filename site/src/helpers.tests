@@ -150,6 +150,10 @@ pub const soft_spot_link = "/?rows=g-vx-ooo&basket=sl&throws=l18.35-s34.25&title
 
 pub const heap_link = "/?rows=x-oo-ooo&basket=smml&throws=m32.60&title=Heap"
 
+// Heap's display as a browser saves it, and the file that has its place on the shelf.
+pub const heap_json = `{"title":"Heap","rows":[["bruised"],["ordinary","ordinary"],["ordinary","ordinary","ordinary"]],"basket":{"small":1,"medium":2,"large":1}}`
+pub const heap_file = "shelf/{heap_json}"
+
 pub const big_link =
   "/?rows=x-sx-ooo-osox-oosoo-fooofo&basket=ssmmll&throws=s82.70-l64.55-m33.75-s86.20&title=Big"
 
@@ -181,5 +185,13 @@ pub fn rename(tab: BrowserTab, from: Str, to: Str) {
   tab.click("Rename {from}")
   tab.type(css("dialog input"), to)
   tab.click("Save")
+  wait(100ms)
+}
+
+// If several displays have this title, it's the first that goes.
+pub fn remove(tab: BrowserTab, title: Str) {
+  at = tab.texts(css(".shelf li b")).find(title) else panic("{title} isn't on the shelf")
+  tab.click(css(".shelf li:nth-child({at + 1}) [aria-label=\"Remove {title}\"]"))
+  tab.click("Remove")
   wait(100ms)
 }

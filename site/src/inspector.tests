@@ -1,5 +1,5 @@
 import test_tabs { BrowserTab, css }
-import ./helpers { open_game, throw }
+import ./helpers { open_game, throw, throws_shown }
 import ./levels { levels }
 
 with test_tabs
@@ -35,7 +35,7 @@ test "the roll call follows each tomato through a throw" {
   expect column(tab, 6)[3..8] == ["Bruised", "Sound", "Came bruised", "Sound", "Bruised"]
   tab.press("t")
   tab.click("Close")
-  expect helpers.throws_shown(tab) == "1 (par 1)"
+  expect throws_shown(tab) == "1 (par 1)"
 }
 
 test "a player with only a keyboard can find out what each tomato carries" {

@@ -1,5 +1,7 @@
 import ./filling { write_rows }
 
+pub type LevelIndex = Int where 0 <= it < levels.size
+
 fn is_mended_by(level: Level, aims: [Aim]) -> Bool {
   var pile = level.set_out()
   for aim in aims {

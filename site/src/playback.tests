@@ -1,8 +1,7 @@
 import ./aim { Aim, max_height }
-import ./levels { levels }
-import ./round { Round }
+import ./levels { LevelIndex, levels }
+import ./round { Round, settle }
 
-type LevelIndex = Int where 0 <= it < levels.size
 type FrameRate = Int where 10 <= it <= 240
 
 test "a replay ends just as its throw did, at any frame rate" (
@@ -14,7 +13,7 @@ test "a replay ends just as its throw did, at any frame rate" (
   for aim in aims {
     height = aim.height % (max_height(round.pile.stand) + 1)
     if not round.throw(Aim { ..aim, height }) { continue }
-    while not round.pile.is_settled() { round.step() }
+    settle(edit round)
 
     var shown = round.latest_throw() else panic("there has been a throw")
     var seconds_owed = 0.0

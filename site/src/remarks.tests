@@ -1,6 +1,7 @@
 import ./aim { Aim, Height, Strength }
 import ./forecast { forecast }
 import ./levels { levels }
+import ./round { settle }
 import ./tomato { Girth }
 
 test "the grocer is alarmed by any throw, delighted by a swap, and cross about damage" {
@@ -12,7 +13,7 @@ test "the grocer is alarmed by any throw, delighted by a swap, and cross about d
   var round = Round(levels[0])
   expect mood_in(round) == :watchful
   expect round.throw(aim) and mood_in(round) == :alarmed
-  while not round.pile.is_settled() { round.step() }
+  settle(edit round)
   expect mood_in(round) == mood
 }
 

@@ -1,7 +1,8 @@
-import test_tabs { BrowserTab, css, open_blank_tab, wait }
+import test_tabs { BrowserTab, css, wait }
 import ./helpers {
-  aim_shown, big_link, copy_link, heading, heap_link, open_game, reload, rename, score, shelf_shown,
-  soft_spot_link, stars_in, throw_as_hinted, throw_each, visit, wait_for_verdict,
+  aim_shown, big_link, copy_link, heading, heap_file, heap_json, heap_link, open_game,
+  open_on_phone, reload, remove, rename, score, shelf_shown, soft_spot_link, stars_in,
+  throw_as_hinted, throw_each, throws_shown, visit, wait_for_verdict,
 }
 
 with test_tabs
@@ -136,7 +137,7 @@ test "a round goes on while another tab renames its display" {
   (tab, other) = (open_game(soft_spot_link), open_game())
   throw_each(tab, [(:large, 18, 35)])
   rename(other, "Soft Spot", "Sore Spot")
-  expect heading(tab) == "Sore Spot" and score(tab)[3] == "1 (par 2)" and other.address() == "/"
+  expect heading(tab) == "Sore Spot" and throws_shown(tab) == "1 (par 2)" and other.address() == "/"
   throw_each(tab, [(:small, 34, 25)])
   wait(100ms)
   expect shelf_shown(tab) == [("Sore Spot", 3)] and shelf_shown(other) == [("Sore Spot", 3)]
@@ -218,17 +219,14 @@ test "the question keeps what was typed if another tab renames the display" {
 test "the question goes if another tab removes the display" {
   (tab, other) = (open_game(heap_link), open_game())
   tab.click("Rename Heap")
-  other.click("Remove Heap")
-  other.click("Remove")
-  wait(100ms)
+  remove(other, "Heap")
   expect not is_asking(tab) and shelf_shown(tab).is_empty()
 }
 
 test "a display that was saved before there was a Rename is found, and renamed in its place" {
-  display = `{"title":"Heap","rows":[["bruised"],["ordinary","ordinary"],["ordinary","ordinary","ordinary"]],"basket":{"small":1,"medium":2,"large":1}}`
   rest = `"solution":[{"girth":"medium","height":32,"strength":60}],"stars":2,"position":0`
   tab = open_game()
-  tab.store_file("shelf/{display}", "\{\"display\":{display},{rest}}".bytes)
+  tab.store_file(heap_file, "\{\"display\":{heap_json},{rest}}".bytes)
   visit(tab, heap_link)
   expect shelf_shown(tab) == [("Heap", 2)]
   rename(tab, "Heap", "Tower")
@@ -248,10 +246,7 @@ test "the largest display takes the longest title, and still fits a phone" {
 }
 
 test "on a phone, a display is renamed by touch, and each of its buttons is within reach" {
-  tab = open_blank_tab()
-  tab.add_touch_screen()
-  tab.resize(390, 844)
-  visit(tab, heap_link)
+  tab = open_on_phone(390, 844, heap_link)
   tab.tap(first_display)
   tab.tap("Rename Heap")
   tab.type("Title", "Tower")
@@ -304,8 +299,6 @@ test "whichever of a display's buttons was pressed, no text or link keeps a titl
   }
 
   tab.click("Remove {title}")
-  other.click("Remove {title}")
-  other.click("Remove")
-  wait(100ms)
+  remove(other, title)
   expect not tab.has_text(css("body"), title)
 }

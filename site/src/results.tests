@@ -1,7 +1,7 @@
 import test_tabs { css, wait }
 import ./helpers {
   aim_shown, card, heading, heap_link, open_game, reload, room_for_fruit, score, stars_in, throw,
-  throw_as_hinted, throw_each, wait_for_verdict,
+  throw_as_hinted, throw_each, throws_shown, wait_for_verdict,
 }
 import ./tomato { Girth }
 
@@ -11,7 +11,7 @@ test "the hints mend every display in turn, in the browser's own arithmetic" {
   set_time_limit(3m)
   tab = open_game()
   for index, level in levels {
-    expect tab.texts(css(".chalkboard h2")) == ["{index + 1}. {level.title}"]
+    expect heading(tab) == "{index + 1}. {level.title}"
     for _ in level.solution { throw_as_hinted(tab) }
     expect stars_in(tab, ".result") == 3
     if index + 1 < levels.size { tab.click("Next display") }
@@ -43,9 +43,9 @@ test "the best result is kept through a worse one and a reload" {
   tab.click("Medium, 2 left")
   throw(tab, 32, 60)
   expect stars_in(tab, ".result") == 2 and tab.is_visible("Do it in 1 for the third star.")
-  tab.reload()
+  reload(tab)
   expect stars_in(tab, ".levels button:first-child") == 3 and stars_in(tab, ".levels") == 3
-  expect tab.texts(css(".chalkboard h2")) == ["2. The Far End"]
+  expect heading(tab) == "2. The Far End"
 }
 
 test "two tabs keep each other's stars" {
@@ -73,15 +73,14 @@ test "an empty basket ends the round" {
 test "a display that's better but not mended earns one star, and is where play resumes" {
   tab = open_game()
   tab.store(:local, "progress", `{"best":{"Top of the Heap":2,"The Far End":3}}`)
-  tab.reload()
-  tab.set_frame_rate(10)
+  reload(tab)
   throw_as_hinted(tab)
   for _ in 0..3 { throw(tab, 0, 1) }
   expect tab.is_visible("Better than it was") and stars_in(tab, ".result") == 1
   expect tab.is_visible("9 sound tomatoes and 3 complete rows, in 4 throws.")
-  tab.reload()
+  reload(tab)
   expect stars_in(tab, ".levels") == 6
-  expect tab.texts(css(".chalkboard h2")) == ["3. Mind the Gap"]
+  expect heading(tab) == "3. Mind the Gap"
 }
 
 // On display 3, these complete one more row, and leave one more tomato bruised.
@@ -200,7 +199,7 @@ test "a saved star outlasts a round that ends with more bruised fruit, and a rel
   throw_each(tab, bruising_round)
   expect tab.is_visible("What a mess") and stars_in(tab, ".result") == 0
   expect stars_in(tab, ".levels button:nth-child(3)") == 1
-  tab.reload()
+  reload(tab)
   expect stars_in(tab, ".levels button:nth-child(3)") == 1
 }
 
@@ -209,14 +208,14 @@ test "a shorter solution than the grocer's earns three stars" {
   tab.click("Display 5: Along the Counter")
   throw_each(tab, [(:medium, 5, 82)])
   expect card(tab) == ["A perfect swap!", "6 sound tomatoes and 3 complete rows, in 1 throw."]
-  expect stars_in(tab, ".result") == 3 and score(tab)[3] == "1 (par 2)"
+  expect stars_in(tab, ".result") == 3 and throws_shown(tab) == "1 (par 2)"
 }
 
 test "a round doesn't outlast a reload" {
   tab = open_game()
   throw(tab, 17, 100)
   expect score(tab) == ["3 of 6", "1 of 3", "3 on show", "1 (par 1)"]
-  tab.reload()
+  reload(tab)
   expect score(tab) == ["5 of 6", "2 of 3", "1 on show", "0 (par 1)"]
 }
 
@@ -243,7 +242,7 @@ test "leaving a level in the middle of a throw earns nothing, and the aim stays 
 test "saved progress that can't be read is ignored" {
   tab = open_game()
   tab.store(:local, "progress", `{"best":{"Top of the Heap":7}}`)
-  tab.reload()
+  reload(tab)
   expect stars_in(tab, ".levels") == 0 and tab.is_enabled("Throw")
 }
 

@@ -1,14 +1,18 @@
 import ./aim { Height, Strength, max_height }
 import ./filling { rows_of }
-import ./levels { levels }
+import ./levels { LevelIndex, levels }
 import ./physics
+
+pub fn settle(edit round: Round) {
+  while not round.pile.is_settled() { round.step() }
+}
 
 fn play(level: Level, aims: [Aim]) -> Round {
   var round = Round(level)
   for aim in aims {
     expect round.throw(aim)
     expect round.stars() is none
-    while not round.pile.is_settled() { round.step() }
+    settle(edit round)
   }
 
   round
@@ -180,14 +184,12 @@ test "the verdict on each display stands, as it's found and after each throw of 
   }
 }
 
-type LevelIndex = Int where 0 <= it < levels.size
-
 test "the verdict stands after any throws" (index: LevelIndex, aims: [Aim; 3]) {
   set_time_limit(2m)
   var round = Round(levels[index])
   for aim in aims {
     _ = round.throw(Aim { ..aim, height: aim.height % (max_height(round.pile.stand) + 1) })
-    while not round.pile.is_settled() { round.step() }
+    settle(edit round)
   }
 
   expect_verdict_to_stand(round.pile)

@@ -1,7 +1,7 @@
 import random
 import test_tabs { BrowserTab, css, wait }
 import ./helpers {
-  aim_shown, big_link, card, copy_link, heading, heap_link, open_game, reload, rename,
+  aim_shown, big_link, card, copy_link, heading, heap_link, open_game, reload, remove, rename,
   room_for_fruit, score, shelf_shown, soft_spot_link, stars_in, throw_as_hinted, throw_each,
   throws_shown, visit,
 }
@@ -129,12 +129,6 @@ test "a refused link leaves a display that's shelved as it was" {
   visit(tab, soft_spot_link.replace("l18.35-", ""))
   expect tab.is_visible(complaint) and heading(tab) == "1. Top of the Heap"
   expect copy_link(tab, "Copy link to Soft Spot") == soft_spot_link
-}
-
-fn remove(tab: BrowserTab, title: Str) {
-  tab.click("Remove {title}")
-  tab.click("Remove")
-  wait(100ms)
 }
 
 fn has_resumed(tab: BrowserTab) -> Bool {

@@ -1,9 +1,10 @@
 import test_tabs { BrowserTab, css, open_blank_tab, wait }
 import ./filling
 import ./helpers {
-  big_link, build, card, draft_basket, draft_rows, pixel_of, visit, wait_for_verdict, copy_link,
-  soft_spot_link, heading, heap_link, open_game, reload, score, shelf_shown, soft_spot_solution,
-  stars_in, throw, throw_as_hinted, throw_each, try_soft_spot,
+  big_link, build, card, copy_link, draft_basket, draft_rows, heading, heap_file, heap_link,
+  open_game, open_on_phone, pixel_of, reload, remove, score, shelf_shown, soft_spot_link,
+  soft_spot_solution, stars_in, throw_as_hinted, throw_each, throws_shown, try_soft_spot, visit,
+  wait_for_verdict,
 }
 import ./stand { Stand }
 
@@ -26,11 +27,10 @@ test "Keep it shelves the display with no stars, and opens it with the trial's t
   for _ in 0..2 { throw_as_hinted(tab) }
   expect card(tab) == ["A perfect swap!", "6 sound tomatoes and 3 complete rows, in 2 throws."]
   expect stars_in(tab, ".result") == 3 and tab.count(css(".result button")) == 0
-  tab.reload()
-  wait(100ms)
+  reload(tab)
   expect shelf_shown(tab) == [("Soft Spot", 3)] and heading(tab) == "1. Top of the Heap"
   tab.click(css(".shelf .open"))
-  expect heading(tab) == "Soft Spot" and score(tab)[3] == "0 (par 2)"
+  expect heading(tab) == "Soft Spot" and throws_shown(tab) == "0 (par 2)"
 }
 
 test "Keep it shelves what was tried, though another tab has changed the draft" {
@@ -57,12 +57,6 @@ test "a display that can't be saved can still be built, kept and played" {
   expect shelf_shown(tab) == [("Soft Spot", 0)] and heading(tab) == "Soft Spot"
 }
 
-fn remove(tab: BrowserTab, number: Int) {
-  tab.click(css(".shelf li:nth-child({number}) button", showing: "Remove"))
-  tab.click("Remove")
-  wait(100ms)
-}
-
 test "a copy is a display of its own, and one that's removed loses its stars and position" {
   set_time_limit(2m)
   tab = open_game(soft_spot_link)
@@ -81,7 +75,7 @@ test "a copy is a display of its own, and one that's removed loses its stars and
   expect shelf_shown(tab) == [("Soft Spot", 3), ("Soft Spot", 0)]
   expect copy_link(tab, css(".shelf li:first-child button", showing: "Copy link")) == soft_spot_link
 
-  remove(tab, 1)
+  remove(tab, "Soft Spot")
   expect shelf_shown(tab) == [("Soft Spot", 0)] and heading(tab) == "Soft Spot"
   visit(tab, soft_spot_link)
   expect shelf_shown(tab) == [("Soft Spot", 0), ("Soft Spot", 0)]
@@ -100,11 +94,10 @@ test "Remove asks first, and each tab that had the display open goes to where it
   throw_as_hinted(other)
   other.click("Hint")
   other.click("Throw")
-  remove(tab, 1)
+  remove(tab, "Soft Spot")
   wait(10s)
   expect heading(tab) == "2. The Far End" and heading(other) == "2. The Far End"
-  tab.reload()
-  wait(100ms)
+  reload(tab)
   expect shelf_shown(tab).is_empty() and shelf_shown(other).is_empty()
   expect stars_in(tab, ".levels") == 2
 }
@@ -133,15 +126,12 @@ test "a shorter solution from another tab is par from the next round, and stars 
   for _ in 0..2 { throw_as_hinted(tab) }
   tab.click("Start again")
   wait(100ms)
-  expect score(tab)[3] == "0 (par 1)" and shelf_shown(other) == [("T", 3)]
+  expect throws_shown(tab) == "0 (par 1)" and shelf_shown(other) == [("T", 3)]
 }
 
 test "on a phone, a touch changes each of a copy's 21 places, and no other" {
   set_time_limit(2m)
-  tab = open_blank_tab()
-  tab.add_touch_screen()
-  tab.resize(390, 844)
-  visit(tab, big_link)
+  tab = open_on_phone(390, 844, big_link)
   tab.tap("Edit a copy of Big")
   tab.tap("Very soft")
   expect not tab.overflows_horizontally(css("html"))
@@ -179,23 +169,21 @@ test "random clicks and keys break nothing on the shelf, in the draft or in a tr
 }
 
 test "a saved display that this version can't read is left as it is" {
-  display = `{"title":"Heap","rows":[["bruised"],["ordinary","ordinary"],["ordinary","ordinary","ordinary"]],"basket":{"small":1,"medium":2,"large":1}}`
   saved = `{"stars":3,"from":"a later version"}`
   tab = open_game()
-  tab.store_file("shelf/{display}", saved.bytes)
+  tab.store_file(heap_file, saved.bytes)
   visit(tab, heap_link)
   throw_as_hinted(tab)
   wait(100ms)
-  expect stars_in(tab, ".result") == 3 and tab.stored_file("shelf/{display}")?.text() == saved
+  expect stars_in(tab, ".result") == 3 and tab.stored_file(heap_file)?.text() == saved
   expect tab.texts(css(".shelf p")) == ["Your displays couldn't be read. Reload to try again."]
 }
 
 test "beside a display that can't be read, whose link plays unsaved, the rest still earn stars" {
   set_time_limit(2m)
-  display = `{"title":"Heap","rows":[["bruised"],["ordinary","ordinary"],["ordinary","ordinary","ordinary"]],"basket":{"small":1,"medium":2,"large":1}}`
   unread = "Your displays couldn't be read. Reload to try again."
   tab = open_game(soft_spot_link)
-  tab.store_file("shelf/{display}", `{"stars":3,"from":"a later version"}`.bytes)
+  tab.store_file(heap_file, `{"stars":3,"from":"a later version"}`.bytes)
   visit(tab, heap_link)
   expect heading(tab) == "Heap" and tab.is_enabled("Throw")
   expect tab.texts(css(".play .alert")) == ["What you earn or keep here won't be saved."]

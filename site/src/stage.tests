@@ -1,7 +1,7 @@
 import test_tabs { BrowserTab, css, wait }
 import ./helpers {
-  aim_shown, big_link, heading, open_game, throw, throw_as_hinted, is_on_screen, open_on_phone,
-  pixel_of, room_for_fruit, stars_in, throws_shown, wait_for_verdict,
+  aim_shown, big_link, heading, is_on_screen, open_game, open_on_phone, pixel_of, room_for_fruit,
+  stars_in, throw, throw_as_hinted, throws_shown, wait_for_verdict,
 }
 
 with test_tabs
