@@ -1,8 +1,9 @@
 import test_tabs { BrowserTab, css, wait }
+import ./filling { rows_of, write_rows }
 import ./helpers {
-  aim_shown, build, card, color_at, draft_basket, draft_rows, is_brown, is_ripe, open_game,
-  pixel_of, place, reload, score, set_aim, shelf_shown, soft_spot_link, stars_in, throw, throw_each,
-  try_soft_spot, visit,
+  aim_shown, big_link, build, card, color_at, draft_basket, draft_rows, is_brown, is_ripe,
+  open_game, open_on_phone, pixel_of, place, reload, score, set_aim, shelf_shown, soft_spot_link,
+  stars_in, throw, throw_each, try_soft_spot, visit,
 }
 
 with test_tabs
@@ -79,6 +80,32 @@ test "the keyboard reaches each place and fills it, and the keys for throwing do
   tab.click("Display 1: Top of the Heap")
   expect aim_shown(tab) == ["18", "40"]
     and tab.attribute("Medium, 2 left", "aria-pressed") == "true"
+}
+
+test "on a phone, a touch changes each of a copy's 21 places, and no other" {
+  set_time_limit(2m)
+  tab = open_on_phone(390, 844, big_link)
+  tab.tap("Edit a copy of Big")
+  tab.tap("Very soft")
+  expect not tab.overflows_horizontally(css("html"))
+
+  stand = Stand { rows: 6 }
+  var expected = rows_of("x-sx-ooo-osox-oosoo-fooofo")
+  for place in stand.places() {
+    center = stand.center_of(place)
+    pixel = pixel_of(tab, 6, center.x, center.y)
+    tab.finger_down(css(".places"), pixel.x, pixel.y)
+    tab.finger_up()
+    expected[5 - place.row][place.column] = :very_soft
+    expect draft_rows(tab) == write_rows(expected)
+  }
+
+  frame = tab.bounding_box(css(".draft"))
+  for box in tab.bounding_boxes(css(".places button")) {
+    expect min(box.width, box.height) >= 40.0
+    expect frame.x <= box.x and box.x + box.width <= frame.x + frame.width
+    expect frame.y <= box.y and box.y + box.height <= frame.y + frame.height
+  }
 }
 
 test "going to build in the middle of a throw earns nothing" {

@@ -3,7 +3,7 @@ import ./filling { Filling, rows_of }
 
 const soft_spot = "rows=g-vx-ooo&basket=sl&throws=l18.35-s34.25&title=Soft%20Spot"
 
-test "a link is written as the ticket shows, and read whatever else is in it" {
+test "a link is written as README.md shows, and read whatever else is in it" {
   link = Link {
     display: Display {
       title: "Soft Spot",

@@ -152,7 +152,7 @@ test "Back doesn't shelve a display that was removed, but opening its link afres
   expect shelf_shown(tab) == [("Soft Spot", 0), ("Heap", 0)] and heading(tab) == "Heap"
 }
 
-test "nor does a tab that's restored without what it remembered, whichever title its link has" {
+test "a restored tab that has forgotten its links doesn't shelve a removed display, by any title" {
   set_time_limit(2m)
   (tab, other) = (open_game(heap_link), open_game())
   titles = ["Heap", "Tower", "Spire"]

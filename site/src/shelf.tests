@@ -69,7 +69,7 @@ test "one that's removed and shelved again comes last" {
   expect oldest_first(shelf).map(((_, it)) => Text(it.display.title)) == ["B", "A", "C"]
 }
 
-// This follows the ticket's words on a bare pile, with no round and no hints.
+// This follows README.md's rule for a link's throws on a bare pile, with no round and no hints.
 fn is_solution(display: Display, throws: [Aim]) -> Bool {
   var pile = display.level("", []).set_out()
   for aim in throws {

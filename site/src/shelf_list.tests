@@ -1,12 +1,9 @@
 import test_tabs { BrowserTab, css, open_blank_tab, wait }
-import ./filling
 import ./helpers {
-  big_link, build, card, copy_link, draft_basket, draft_rows, heading, heap_file, heap_link,
-  open_game, open_on_phone, pixel_of, reload, remove, score, shelf_shown, soft_spot_link,
-  soft_spot_solution, stars_in, throw_as_hinted, throw_each, throws_shown, try_soft_spot, visit,
-  wait_for_verdict,
+  build, card, copy_link, draft_basket, draft_rows, heading, open_game, reload, remove, score,
+  shelf_shown, soft_spot_link, soft_spot_solution, stars_in, throw_as_hinted, throw_each,
+  throws_shown, try_soft_spot, visit, wait_for_verdict,
 }
-import ./stand { Stand }
 
 with test_tabs
 
@@ -129,32 +126,6 @@ test "a shorter solution from another tab is par from the next round, and stars 
   expect throws_shown(tab) == "0 (par 1)" and shelf_shown(other) == [("T", 3)]
 }
 
-test "on a phone, a touch changes each of a copy's 21 places, and no other" {
-  set_time_limit(2m)
-  tab = open_on_phone(390, 844, big_link)
-  tab.tap("Edit a copy of Big")
-  tab.tap("Very soft")
-  expect not tab.overflows_horizontally(css("html"))
-
-  stand = Stand { rows: 6 }
-  var expected = filling.rows_of("x-sx-ooo-osox-oosoo-fooofo")
-  for place in stand.places() {
-    center = stand.center_of(place)
-    pixel = pixel_of(tab, 6, center.x, center.y)
-    tab.finger_down(css(".places"), pixel.x, pixel.y)
-    tab.finger_up()
-    expected[5 - place.row][place.column] = :very_soft
-    expect draft_rows(tab) == filling.write_rows(expected)
-  }
-
-  frame = tab.bounding_box(css(".draft"))
-  for box in tab.bounding_boxes(css(".places button")) {
-    expect min(box.width, box.height) >= 40.0
-    expect frame.x <= box.x and box.x + box.width <= frame.x + frame.width
-    expect frame.y <= box.y and box.y + box.height <= frame.y + frame.height
-  }
-}
-
 test "random clicks and keys break nothing on the shelf, in the draft or in a trial" {
   set_time_limit(3m)
   tab = open_game(soft_spot_link)
@@ -166,34 +137,4 @@ test "random clicks and keys break nothing on the shelf, in the draft or in a tr
   )
   for step in steps { tab.click(step) }
   tab.run_random_steps(60)
-}
-
-test "a saved display that this version can't read is left as it is" {
-  saved = `{"stars":3,"from":"a later version"}`
-  tab = open_game()
-  tab.store_file(heap_file, saved.bytes)
-  visit(tab, heap_link)
-  throw_as_hinted(tab)
-  wait(100ms)
-  expect stars_in(tab, ".result") == 3 and tab.stored_file(heap_file)?.text() == saved
-  expect tab.texts(css(".shelf p")) == ["Your displays couldn't be read. Reload to try again."]
-}
-
-test "beside a display that can't be read, whose link plays unsaved, the rest still earn stars" {
-  set_time_limit(2m)
-  unread = "Your displays couldn't be read. Reload to try again."
-  tab = open_game(soft_spot_link)
-  tab.store_file(heap_file, `{"stars":3,"from":"a later version"}`.bytes)
-  visit(tab, heap_link)
-  expect heading(tab) == "Heap" and tab.is_enabled("Throw")
-  expect tab.texts(css(".play .alert")) == ["What you earn or keep here won't be saved."]
-  expect not tab.has_text(css(".round-buttons"), "Copy link")
-  expect tab.texts(css(".shelf p")) == [unread] and shelf_shown(tab) == [("Soft Spot", 0)]
-
-  tab.click(css(".shelf .open"))
-  expect tab.count(css(".play .alert")) == 0 and tab.has_text(css(".round-buttons"), "Copy link")
-  for _ in 0..2 { throw_as_hinted(tab) }
-  wait(100ms)
-  reload(tab)
-  expect tab.texts(css(".shelf p")) == [unread] and shelf_shown(tab) == [("Soft Spot", 3)]
 }

@@ -107,7 +107,7 @@ test "Slow replay, Next display and Try again bring the whole picture into view"
   expect throws_shown(tab) == "0 (par 1)" and is_on_screen(tab, css("canvas"), width, height)
 }
 
-test "those three scroll nothing if the picture is already in view" {
+test "Slow replay, Next display and Try again scroll nothing if the picture is already in view" {
   set_time_limit(2m)
   tab = open_game()
   (height, scroll) = each((900, 0.0), (700, 30.0))
