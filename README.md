@@ -12,6 +12,10 @@ one has only been tried in Chromium.
     stet prove
     stet release        # writes the site to site/dist
 
+The tests start Chromium with its own sandbox, which it can't have as root or in some containers.
+There, set `STET_NO_BROWSER_SANDBOX=1`, but know that a page that exploits a bug in Chromium then
+gets your permissions.
+
 ## How to play
 
 Pick a size, pull the tomato back against the band, and let go. The sliders do the same, and so do

@@ -22,6 +22,18 @@ function serve(folder) {
   return new Promise(resolve => server.listen(0, "127.0.0.1", () => resolve(server)))
 }
 
+// Chromium can't have its own sandbox as root, or in some containers. Without it, a page that exploits
+// a bug in Chromium gets your permissions, so it's only turned off by the variable that stet uses too.
+function sandboxFlags() {
+  if (process.env.STET_NO_BROWSER_SANDBOX != "1") return []
+  console.warn("warning: Chromium is running without its sandbox, since STET_NO_BROWSER_SANDBOX is set.")
+  return ["--no-sandbox"]
+}
+
+function failOnEarlyExit() {
+  throw new Error("Chromium stopped early. If it can't have a sandbox here, see STET_NO_BROWSER_SANDBOX in README.md.")
+}
+
 // Gives a function that sends a DevTools command, and waits for its answer.
 function connect(chromium) {
   const waiting = new Map()
@@ -120,9 +132,11 @@ export async function runTests(tests) {
   const profile = mkdtempSync(join(tmpdir(), "tomato-"))
   const chromium = spawn(
     process.env.CHROME_PATH ?? process.env.CHROME ?? "chromium",
-    ["--headless", "--no-sandbox", "--mute-audio", "--remote-debugging-pipe", `--user-data-dir=${profile}`],
+    ["--headless", ...sandboxFlags(), "--mute-audio", "--remote-debugging-pipe", `--user-data-dir=${profile}`],
     { stdio: ["ignore", "ignore", "ignore", "pipe", "pipe"] },
   )
+  chromium.on("exit", failOnEarlyExit)
+  for (const pipe of chromium.stdio.slice(3)) pipe.on("error", failOnEarlyExit)
   const send = connect(chromium)
   for (const [title, test] of Object.entries(tests)) {
     const context = await send("Target.createBrowserContext")
@@ -143,6 +157,7 @@ export async function runTests(tests) {
     await send("Target.disposeBrowserContext", context)
   }
 
+  chromium.off("exit", failOnEarlyExit)
   const exited = new Promise(resolve => chromium.on("exit", resolve))
   send("Browser.close")
   await exited
