@@ -1,7 +1,7 @@
 // The sights and sounds that go with what happens in the pile.
 import ./frames
 import ./pile { Pile }
-import ./playback { hardest_blow, least_blow }
+import ./playback { greatest_force, least_blow }
 import ./sound
 import ./sparks { Kind, Spark }
 import ./stand { Stand }
@@ -12,7 +12,10 @@ pub var flying = List<Spark>()
 pub fn clear() { @flying.clear() }
 
 pub fn show_changes(before: Pile, after: Pile) {
-  if hardest_blow(before) <= least_blow < hardest_blow(after) { sound.thud(hardest_blow(after)) }
+  if greatest_force(before) <= least_blow < greatest_force(after) {
+    sound.thud(greatest_force(after))
+  }
+
   for id in before.in_play() {
     position = after.bodies[id].position
     if not after.bodies[id].is_in_play() {
@@ -38,10 +41,5 @@ fn scatter(kind: Kind, position: Vector) {
 task fly {
   run while not @flying.is_empty()
 
-  var time = await Window.next_frame()
-  loop {
-    (now, seconds) = await frames.next(time)
-    time = now
-    sparks.advance(edit @flying, seconds)
-  }
+  await frames.for_each(seconds => sparks.advance(edit @flying, seconds))
 }

@@ -136,20 +136,14 @@ pub fn throw() {
 task play_out {
   run while not @round.pile.is_settled()
 
-  var time = await Window.next_frame(), seconds_owed = 0.0
-  loop {
-    (now, seconds) = await frames.next(time)
-    time = now
-    seconds_owed += seconds
+  var seconds_owed = 0.0
+  await frames.for_each(seconds => {
     before = copy @round.pile
-    while seconds_owed > 0.0 and not @round.pile.is_settled() {
-      seconds_owed -= playback.seconds_for_step(@round.pile)
-      @round.step()
-    }
-
+    seconds_owed += seconds
+    _ = playback.play_frame(edit @round, edit seconds_owed)
     effects.show_changes(before, @round.pile)
     if @round.stars() is some(stars) { finish(stars) }
-  }
+  })
 }
 
 fn finish(stars: Stars) {

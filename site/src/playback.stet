@@ -2,28 +2,46 @@
 // it's shown in slow motion, and the last of the settling is hurried along.
 import ./physics { steps_per_second }
 import ./pile { Pile }
+import ./round { Round }
 
 // A contact that's harder than this is a blow, and not just weight.
 pub const least_blow = 12.0
 
-// Plays a replay's pile on for the time that's owed, and returns true if the replay is over.
-pub fn replay_frame(edit pile: Pile, edit seconds_owed: F64) -> Bool {
-  // A replay lasts until the grocer would judge it, since anything may happen before then.
-  claim result == (pile.verdict() is not none)
+// A round, or the bare pile that a replay shows.
+pub trait Playable {
+  as_pile(self) -> read Pile
+  play_step(edit self)
+}
 
-  while seconds_owed > 0.0 and not pile.is_settled() {
-    seconds_owed -= seconds_for_step(pile)
-    pile.step()
+pub Round is Playable {
+  fn as_pile(self) -> read Pile { @pile }
+  fn play_step(edit self) { @step() }
+}
+
+pub Pile is Playable {
+  fn as_pile(self) -> read Pile { self }
+  fn play_step(edit self) { @step() }
+}
+
+// Plays on for the time that's owed, and returns true if the throw is over.
+pub fn play_frame<T: Playable>(edit played: T, edit seconds_owed: F64) -> Bool {
+  // A throw or its replay lasts until the grocer would judge it, since anything may happen till
+  // then.
+  claim result == (played.as_pile().verdict() is not none)
+
+  while seconds_owed > 0.0 and not played.as_pile().is_settled() {
+    seconds_owed -= seconds_for_step(played.as_pile())
+    played.play_step()
   }
 
-  pile.is_settled()
+  played.as_pile().is_settled()
 }
 
 // How long the pile's next step should be on the screen for.
-pub fn seconds_for_step(pile: Pile) -> F64 { 1.0 / F64(steps_per_second) / pace(pile) }
+fn seconds_for_step(pile: Pile) -> F64 { 1.0 / F64(steps_per_second) / pace(pile) }
 
 fn pace(pile: Pile) -> F64 {
-  if hardest_blow(pile) > least_blow { return 0.06 }
+  if greatest_force(pile) > least_blow { return 0.06 }
   if is_nearly_still(pile) { return 5.0 }
   var pace = 3.0
   for body in pile.bodies {
@@ -37,7 +55,7 @@ fn pace(pile: Pile) -> F64 {
 }
 
 // The greatest force that any two tomatoes have on each other.
-pub fn hardest_blow(pile: Pile) -> F64 {
+pub fn greatest_force(pile: Pile) -> F64 {
   var hardest = 0.0
   for contact in pile.contacts {
     if contact.second is not none { hardest = max(hardest, contact.force) }

@@ -1,6 +1,6 @@
 import ./aim { Aim, max_height }
 import ./levels { LevelIndex, levels }
-import ./round { Round, settle }
+import ./round { settle }
 
 type FrameRate = Int where 10 <= it <= 240
 
@@ -17,7 +17,7 @@ test "a replay ends just as its throw did, at any frame rate" (
 
     var shown = round.latest_throw() else panic("there has been a throw")
     var seconds_owed = 0.0
-    while not replay_frame(edit shown, edit seconds_owed) { seconds_owed += 1.0 / F64(rate) }
+    while not play_frame(edit shown, edit seconds_owed) { seconds_owed += 1.0 / F64(rate) }
     expect shown == round.pile
   }
 }

@@ -20,17 +20,15 @@ pub fn toggle() {
 task play {
   run while @is_playing
 
-  var time = await Window.next_frame(), seconds_owed = 0.0
-  loop {
-    (now, seconds) = await frames.next(time)
-    time = now
+  var seconds_owed = 0.0
+  await frames.for_each(seconds => {
     before = copy (@pile else return)
     var after = copy before
     seconds_owed += seconds * speed
-    is_over = playback.replay_frame(edit after, edit seconds_owed)
+    is_over = playback.play_frame(edit after, edit seconds_owed)
     effects.show_changes(before, after)
     @pile = if is_over { none } else { after }
-  }
+  })
 }
 
 task stop_when_play_goes_on {
