@@ -6,8 +6,10 @@ import ./display { Flaw }
 import ./draft
 import ./filling { Filling }
 import ./game
+import ./picture_box { PictureBox }
 import ./stage { Painting }
 import ./stand { Place, Stand, column_width, row_height }
+import ./title_field { TitleField }
 import ./tomato { Girth }
 
 // What a place gets when it's pressed.
@@ -39,8 +41,7 @@ pub view Builder() {
     <div class="basket fillings" role="group" aria-label="Fruit">
       for filling in Filling.all { <FillingChoice filling={filling}/> }
     </div>
-    // The value is plain text, and not a Title, so that the handler hears one that's too long.
-    <label>"Title"<input value="{draft.display.title}" on.input={draft.set_title(value)}/></label>
+    <TitleField title={draft.display.title} on.retitle={draft.set_title(value)}/>
     <div class="steppers">
       <Stepper
         label="Rows"
@@ -63,7 +64,7 @@ view Stall() {
   live pile = draft.display.level("", []).stack()
   live scene = Scene { pile: @pile, aim: none, forecast: none, mood: :watchful, sparks: [] }
 
-  <div class="draft" id="picture">
+  <PictureBox class="draft">
     <div class="places" role="group" aria-label="Places">
       <Painting scene={@scene} aria-label="Your draft on a market stall."/>
       for row, fillings in draft.display.rows key row {
@@ -72,7 +73,7 @@ view Stall() {
         }
       }
     </div>
-  </div>
+  </PictureBox>
 }
 
 // `row` counts from the top, but the label counts from the bottom, as the roll call does.
@@ -100,7 +101,7 @@ view PlaceButton(stand: Stand, row: Size, column: Size, filling: Filling) {
   <button
     class="plain"
     id="place-{row}-{column}"
-    aria-label="Row {@place.row + 1}, place {column + 1}: {filling.label}"
+    aria-label="{@place.label()}: {filling.label}"
     autofocus={row == 0}
     style.left="{@spot.x}%"
     style.top="{@spot.y}%"

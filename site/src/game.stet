@@ -7,6 +7,7 @@ import ./forecast { Forecast, forecast }
 import ./frames
 import ./level { Level }
 import ./levels { levels }
+import ./picture_box
 import ./playback
 import ./progress { Progress }
 import ./round { Round, Stars }
@@ -77,7 +78,7 @@ pub fn open(wanted: Showing) {
 
 pub fn open_in_view(wanted: Showing) {
   open(wanted)
-  Window.scroll_into_view("picture")
+  picture_box.bring_into_view()
 }
 
 pub fn start_again() { open(@showing) }

@@ -67,7 +67,7 @@ fn entry_for(pile: Pile, id: Int) -> Entry {
 }
 
 fn whereabouts_of(pile: Pile, id: Int) -> Text {
-  if pile.place_of(id) is some(place) { return "Row {place.row + 1}, place {place.column + 1}" }
+  if pile.place_of(id) is some(place) { return place.label() }
   match pile.bodies[id].whereabouts {
     :in_basket => "In the basket"
     :in_play => "Loose"

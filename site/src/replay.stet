@@ -2,6 +2,7 @@
 import ./effects
 import ./frames
 import ./game
+import ./picture_box
 import ./pile { Pile }
 import ./playback
 
@@ -14,7 +15,7 @@ pub live can_start = game.round.pile.is_settled() and not game.round.throws.is_e
 
 pub fn toggle() {
   @pile = if @can_start and not @is_playing { game.round.latest_throw() } else { none }
-  if @is_playing { Window.scroll_into_view("picture") }
+  if @is_playing { picture_box.bring_into_view() }
 }
 
 task play {

@@ -1,15 +1,15 @@
 // The list of the player's own displays.
-import browser
 import icons { Icon }
 import widgets/dialog
 import ./builder
-import ./display { Title, fit_title }
+import ./display { Title }
 import ./draft
 import ./game
 import ./results { StarRow }
 import ./saved_shelf
 import ./sharing { CopyLinkButton }
 import ./shelf { Refusal, Shelved, oldest_first }
+import ./title_field { TitleField }
 
 pub view ShelfList() {
   <section class="shelf" aria-label="Your displays" tabindex="-1">
@@ -95,19 +95,14 @@ view RenameDialog(id: Str, title: Title, on.close) {
   <dialog.Dialog class="renaming" aria-label="Rename this display" on.close={on.close()}>
     <h2>"Rename this display"</h2>
     <form on.submit={save()}>
-      <label>
-        "Title"
-        // The value is plain text, and not a Title, so that the handler hears one that's too long.
-        <input
-          autofocus
-          value="{@typed}"
-          on.mount={select_all(element)}
-          on.input={
-            @typed = fit_title(value)
-            @refusal = none
-          }
-        />
-      </label>
+      <TitleField
+        title={@typed}
+        starts_selected
+        on.retitle={
+          @typed = value
+          @refusal = none
+        }
+      />
       <p class="danger" role="alert">{@refusal?.message() else ""}</p>
       <footer>
         <button type="button" on.click={on.close()}>"Cancel"</button>
@@ -116,5 +111,3 @@ view RenameDialog(id: Str, title: Title, on.close) {
     </form>
   </dialog.Dialog>
 }
-
-fn select_all(field: HTMLInputElement) { field.select() }

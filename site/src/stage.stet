@@ -7,6 +7,7 @@ import ./effects
 import ./game
 import ./grip
 import ./inspector
+import ./picture_box { PictureBox }
 import ./remarks
 import ./replay
 import ./vector { Vector }
@@ -24,7 +25,7 @@ live scene = if replay.pile is some(pile) {
 }
 
 pub view Stage() {
-  <div class="picture" id="picture">
+  <PictureBox class="picture">
     <Painting
       scene={@scene}
       aria-label="A pyramid of tomatoes on a market stall. The roll call lists each one."
@@ -43,7 +44,7 @@ pub view Stage() {
     />
     <FirstPrompt/>
     if replay.is_playing { <p class="caption">"Slow replay"</p> } else { <inspector.Tag/> }
-  </div>
+  </PictureBox>
 }
 
 pub view Painting(scene: Scene, ...canvas) {

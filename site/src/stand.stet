@@ -18,6 +18,8 @@ pub type RowCount = Int where 1 <= it <= 6
 // Rows count from the bottom, and columns from the left.
 pub data Place { row: Int, column: Int }
 
+pub fn Place.label(self) -> Text { "Row {@row + 1}, place {@column + 1}" }
+
 pub data Stand { rows: RowCount }
 
 pub fn Stand.half_width(self) -> F64 { F64(@rows) * column_width / 2.0 }
