@@ -13,52 +13,77 @@ table headline(stars: Stars) -> Str {
 }
 
 pub view ResultCard(stars: Stars) {
-  live verdict = game.round.pile.verdict() else game.round.as_found
-  live bruised_at_start = game.round.as_found.bruised
-
   <section class="result" aria-label="Result">
     if game.is_trial {
-      <h2>
-        if @verdict.is_perfect() { "It can be mended" } else { "Not mended yet" }
-      </h2>
+      <TrialResult is_mended={stars >= 2}/>
     } else {
-      <StarRow stars={stars}/>
-      <h2>{headline(stars)}</h2>
-    }
-    <p>
-      "{@verdict.sound.with_noun("sound tomato", "sound tomatoes")} and "
-      "{@verdict.complete_row_count().with_noun("complete row", "complete rows")}, "
-      "in {game.round.throws.size.with_noun("throw", "throws")}."
-    </p>
-    if @verdict.bruised > @bruised_at_start {
-      <p>"More bruised fruit than you found: {@verdict.bruised}, up from {@bruised_at_start}."</p>
-    }
-    if stars == 2 and not game.is_trial {
-      <p class="muted">"Do it in {game.round.level.par()} for the third star."</p>
-    }
-    if stars < 2 { <p class="muted">"The basket is empty."</p> }
-    if stars < 2 {
-      <button class="primary" autofocus on.click={game.open_in_view(game.showing)}>
-        "Try again"
-      </button>
-    } else if game.is_trial {
-      <button
-        class="primary"
-        autofocus
-        disabled={not saved_shelf.reading.has_worked}
-        on.click={game.keep_trial()}
-      >
-        "Keep it"
-      </button>
-    } else if game.showing is :one_of_twelve(index) {
-      <Onward next={index + 1}/>
+      <StarredResult stars={stars}/>
     }
   </section>
 }
 
-view Onward(next: Int) {
-  if next < levels.size {
-    <button class="primary" autofocus on.click={game.open_in_view(:one_of_twelve(next))}>
+view TrialResult(is_mended: Bool) {
+  if is_mended {
+    <h2>"It can be mended"</h2>
+    <Counts/>
+    <KeepIt/>
+  } else {
+    <h2>"Not mended yet"</h2>
+    <Counts/>
+    <TryAgain/>
+  }
+}
+
+view StarredResult(stars: Stars) {
+  <StarRow stars={stars}/>
+  <h2>{headline(stars)}</h2>
+  <Counts/>
+  match stars {
+    3 => <Onward/>
+    2 => {
+      <p class="muted">"Do it in {game.round.level.par()} for the third star."</p>
+      <Onward/>
+    }
+    else => <TryAgain/>
+  }
+}
+
+view Counts() {
+  live verdict = game.round.pile.verdict() else game.round.as_found
+  live bruised_at_start = game.round.as_found.bruised
+
+  <p>
+    "{@verdict.sound.with_noun("sound tomato", "sound tomatoes")} and "
+    "{@verdict.complete_row_count().with_noun("complete row", "complete rows")}, "
+    "in {game.round.throws.size.with_noun("throw", "throws")}."
+  </p>
+  if @verdict.bruised > @bruised_at_start {
+    <p>"More bruised fruit than you found: {@verdict.bruised}, up from {@bruised_at_start}."</p>
+  }
+}
+
+view TryAgain() {
+  <p class="muted">"The basket is empty."</p>
+  <button class="primary" autofocus on.click={game.open_in_view(game.showing)}>"Try again"</button>
+}
+
+view KeepIt() {
+  <button
+    class="primary"
+    autofocus
+    disabled={not saved_shelf.reading.has_worked}
+    on.click={game.keep_trial()}
+  >
+    "Keep it"
+  </button>
+}
+
+// Only the twelve lead on to another.
+view Onward() {
+  :one_of_twelve(index) = game.showing else return
+
+  if index + 1 < levels.size {
+    <button class="primary" autofocus on.click={game.open_in_view(:one_of_twelve(index + 1))}>
       "Next display"<Icon name={icons.arrow_right}/>
     </button>
   } else {
