@@ -13,15 +13,26 @@
 
 html, body { background: var(--paper) }
 
-/* The page is only as wide as lets the whole picture fit in the window's height. */
+/* The page is only as wide as lets the whole picture fit in the window's height. app.stet sets
+   --picture-ratio, which is the picture's width over its height. */
 main {
+  --controls-width: 19rem;
+  --row-gap: 0.75rem;
+  --column-gap: 1.25rem;
+  --side-padding: 1rem;
+  --beside-picture: calc(var(--controls-width) + var(--column-gap) + 2 * var(--side-padding));
+
+  /* The heading, the grocer's remark and the row of twelve take 11.5rem with their gaps. The other
+     2rem is to spare, for a long remark or a touch screen's taller buttons. */
+  --above-and-below-picture: 13.5rem;
+
   display: grid;
-  grid-template-columns: minmax(0, 1fr) 19rem;
+  grid-template-columns: minmax(0, 1fr) var(--controls-width);
   align-items: start;
-  gap: 0.75rem 1.25rem;
-  max-width: max(56rem, (100dvh - 13.5rem) * 1.6 + 22.25rem);
+  gap: var(--row-gap) var(--column-gap);
+  max-width: max(56rem, (100dvh - var(--above-and-below-picture)) * var(--picture-ratio) + var(--beside-picture));
   margin-inline: auto;
-  padding: 0.75rem 1rem;
+  padding: var(--row-gap) var(--side-padding);
 }
 
 main > header { grid-column: 1 / -1; display: flex; align-items: center; gap: 0.25rem }
@@ -35,7 +46,7 @@ aside, .play, .throwing { display: grid; gap: 0.75rem }
 canvas {
   display: block;
   width: 100%;
-  aspect-ratio: 1.6;
+  aspect-ratio: var(--picture-ratio);
   touch-action: none;
   user-select: none;
   cursor: grab;
@@ -129,10 +140,11 @@ canvas.held { cursor: grabbing }
   b { color: var(--chalk); font: bold 1.6rem / 1.1 var(--font-heading); font-variant-numeric: lining-nums }
 }
 
-.basket button, .round-buttons > button, .stepper button, .levels button { background: var(--card); box-shadow: 0 1px 2px #4a2a1040 }
-.basket button[aria-pressed="true"], .levels button[aria-current="true"] { box-shadow: 0 0 0 2px var(--primary) }
+.fruit-choices button, .round-buttons > button, .stepper button, .levels button { background: var(--card); box-shadow: 0 1px 2px #4a2a1040 }
+.fruit-choices button[aria-pressed="true"], .levels button[aria-current="true"] { box-shadow: 0 0 0 2px var(--primary) }
 
-.basket {
+/* The sizes in the basket, and the kinds of fruit for the draft. */
+.fruit-choices {
   display: grid;
   grid-template-columns: repeat(3, 1fr);
   gap: 0.4rem;
@@ -159,9 +171,12 @@ canvas.held { cursor: grabbing }
 .dial { display: grid; font-size: 0.9rem; grid-template-columns: 4rem 1fr 1.9rem; align-items: center; gap: 0.5rem }
 .dial input { min-width: 0 }
 .dial .number { text-align: end }
-.outlook { display: grid; place-items: center; min-height: 2.6em; font-size: 0.9rem; line-height: 1.3; text-align: center }
-.outlook.danger { font-weight: bold }
-.throw { height: 2.9rem; font-size: 1.1rem }
+
+/* A round and the draft each end in a main button, with room above it for two lines of advice. */
+.advice { display: grid; place-items: center; min-height: 2.6em; font-size: 0.9rem; line-height: 1.3; text-align: center }
+.advice.danger { font-weight: bold }
+.main-button { height: 2.9rem; font-size: 1.1rem }
+
 .round-buttons { display: grid; grid-template-columns: 1fr 1fr; gap: 0.4rem }
 .round-buttons > button:nth-of-type(odd):last-of-type { grid-column: 1 / -1 }
 
@@ -251,7 +266,7 @@ canvas.held { cursor: grabbing }
 
 /* The look leaves whatever is picked or open in its own colors, so those have to be the system's. */
 @media (forced-colors: active) {
-  :is(.basket, .levels, .shelf) button:is([aria-pressed="true"], [aria-current="true"]) {
+  :is(.fruit-choices, .levels, .shelf) button:is([aria-pressed="true"], [aria-current="true"]) {
     background: Highlight;
     color: HighlightText;
     box-shadow: none;
@@ -276,22 +291,44 @@ canvas.held { cursor: grabbing }
 
 /* A phone shows only the pyramid's part of the stall, so that each place is big enough to touch. */
 @media (max-width: 32rem) {
-  .places { width: 190%; margin: -16% 0 -12% -62% }
+  /* Each of these is a share of the frame's width. The zoom keeps the places of six rows over 40
+     pixels on a phone that's 390 wide. The crops leave that pyramid in the middle, and take off
+     the band on its left, the awning above it and the counter's front below. */
+  .places {
+    --zoom: 190%;
+    --crop-left: 62%;
+    --crop-top: 16%;
+    --crop-bottom: 12%;
+    width: var(--zoom);
+    margin: calc(-1 * var(--crop-top)) 0 calc(-1 * var(--crop-bottom)) calc(-1 * var(--crop-left));
+  }
+
   .shelf li > button:not(.open) { flex-basis: 50%; justify-content: start }
 }
 
 /* A swipe on the picture is a pull. So on a sideways screen the picture is kept short enough to fit
    under the heading, and there's always a column beside it by which the page scrolls. */
+main {
+  --heading-height: 2.75rem;  /* That of its buttons on a touch screen. */
+  --above-picture: calc(var(--heading-height) + 2 * var(--row-gap));
+  --below-picture: 0rem;
+  --sideways-picture-width: calc((100svh - var(--above-picture) - var(--below-picture)) * var(--picture-ratio));
+}
+
 @media (width > 50rem) and (height <= 26rem) {
-  main { grid-template-columns: minmax(0, calc((100svh - 4.5rem) * 1.6)) minmax(19rem, 1fr) }
+  main {
+    --below-picture: 0.25rem;
+    grid-template-columns: minmax(0, var(--sideways-picture-width)) minmax(var(--controls-width), 1fr);
+  }
 }
 
 /* On a narrow one, that column has no sliders, since a swipe that starts on one moves it. */
 @media (orientation: landscape) and (30rem <= width <= 50rem) {
   main {
-    grid-template-columns: minmax(0, calc((100svh - 3.75rem) * 1.6)) minmax(6rem, 1fr);
+    --row-gap: 0.5rem;
+    --column-gap: 0.5rem;
+    grid-template-columns: minmax(0, var(--sideways-picture-width)) minmax(6rem, 1fr);
     grid-template-rows: auto auto 1fr;
-    gap: 0.5rem;
   }
 
   .play { grid-area: 2 / 1 / 4 }

@@ -52,7 +52,7 @@ await runTests(Object.assign(...["light", "dark"].map(scheme => ({
     await tab.click("Large")
     deepEqual(highlighted(await readLabels(tab, ".basket")), ["Large ×2", "takes 220 N"])
     await tab.click("Build a display")
-    deepEqual(highlighted(await readLabels(tab, ".basket")), ["Bruised", "to mend"])
+    deepEqual(highlighted(await readLabels(tab, ".fillings")), ["Bruised", "to mend"])
   },
 
   async [`in ${scheme}, every label on every screen can be read, and just what's chosen stands out`](openTab) {

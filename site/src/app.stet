@@ -2,6 +2,7 @@ import icons { Icon }
 import widgets/dialog
 import widgets/toasts
 import ./builder { Builder }
+import ./camera { aspect_ratio }
 import ./controls { Chalkboard, RoundButtons, ThrowControls }
 import ./game
 import ./help { HelpButton }
@@ -18,7 +19,10 @@ import ./stage { Stage }
 claim before saved_shelf.remove(_) { dialog.confirm returned true }
 
 view Page() {
-  <main on.keydown={if game.showing != :draft { keys.press(event) }}>
+  <main
+    style.--picture-ratio="{aspect_ratio}"
+    on.keydown={if game.showing != :draft { keys.press(event) }}
+  >
     <header>
       <h1>"Swap the Bruised Tomato"</h1>
       <HelpButton/>

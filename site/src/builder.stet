@@ -38,7 +38,7 @@ pub view Builder() {
     <p class="remark" role="status">"Pick some fruit, or a gap, and press where it should go."</p>
   </div>
   <aside aria-label="Your draft">
-    <div class="basket fillings" role="group" aria-label="Fruit">
+    <div class="fruit-choices fillings" role="group" aria-label="Fruit">
       for filling in Filling.all { <FillingChoice filling={filling}/> }
     </div>
     <TitleField title={draft.display.title} on.retitle={draft.set_title(value)}/>
@@ -54,8 +54,8 @@ pub view Builder() {
       />
       for girth in Girth.all { <BasketStepper girth={girth}/> }
     </div>
-    <p class="outlook danger" role="alert">{@refusal?.message() else ""}</p>
-    <button class="primary throw" on.click={try_it()}>"Try it"</button>
+    <p class="advice danger" role="alert">{@refusal?.message() else ""}</p>
+    <button class="primary main-button" on.click={try_it()}>"Try it"</button>
   </aside>
 }
 

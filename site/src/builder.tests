@@ -143,7 +143,7 @@ test "a saved draft that isn't a pyramid is ignored" {
 
 fn refusal(tab: BrowserTab) -> List<Text> {
   tab.click("Try it")
-  tab.texts(css(".outlook"))
+  tab.texts(css(".advice"))
 }
 
 test "Try it gives the first reason to refuse, and otherwise starts a trial" {

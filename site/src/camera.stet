@@ -2,7 +2,7 @@
 import ./stand { Stand }
 import ./vector { Vector }
 
-// The canvas has this shape in style.css too.
+// app.stet passes this on to style.css, which gives the canvas its shape.
 pub const aspect_ratio = 1.6
 
 pub data Camera { left: F64, right: F64, bottom: F64, top: F64 }

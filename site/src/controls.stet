@@ -50,7 +50,7 @@ view Tally(label: Str, count: Int?, note: Str) {
 
 pub view ThrowControls() {
   <section class="throwing" aria-label="Your throw">
-    <div class="basket" role="group" aria-label="Basket">
+    <div class="fruit-choices basket" role="group" aria-label="Basket">
       for girth in Girth.all { <BasketChoice girth={girth}/> }
     </div>
     <div class="dial" on.keydown={keys.keep_arrows(event)}>
@@ -80,7 +80,11 @@ pub view ThrowControls() {
       <span class="number">"{game.aim.strength}"</span>
     </div>
     <Outlook/>
-    <button class="primary throw" disabled={not game.round.can_throw()} on.click={game.throw()}>
+    <button
+      class="primary main-button throw"
+      disabled={not game.round.can_throw()}
+      on.click={game.throw()}
+    >
       "Throw"
     </button>
   </section>
@@ -89,7 +93,7 @@ pub view ThrowControls() {
 view Outlook() {
   live is_harmful = game.outlook is some(it) and not it.casualties(game.round.pile).is_empty()
 
-  <p class="outlook" class.danger={@is_harmful}>
+  <p class="advice outlook" class.danger={@is_harmful}>
     if game.outlook is some(forecast) { {remarks.describe_forecast(forecast, game.round.pile)} }
   </p>
 }

@@ -68,7 +68,7 @@ test "on any sideways screen, the picture fits, with 80 pixels beside it" {
       canvas = tab.bounding_box(css("canvas"))
       expect canvas.height <= F64(height) and 0.0 <= canvas.x
       expect canvas.x + canvas.width + 80.0 <= F64(width)
-      expect not tab.overflows_horizontally(css("html, .basket, aside button"))
+      expect not tab.overflows_horizontally(css("html, .fruit-choices, aside button"))
     }
   }
 }
