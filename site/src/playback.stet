@@ -25,8 +25,7 @@ pub Pile is Playable {
 
 // Plays on for the time that's owed, and returns true if the throw is over.
 pub fn play_frame<T: Playable>(edit played: T, edit seconds_owed: F64) -> Bool {
-  // A throw or its replay lasts until the grocer would judge it, since anything may happen till
-  // then.
+  // It lasts until the grocer would judge it, since anything may happen before then.
   claim result == (played.as_pile().verdict() is not none)
 
   while seconds_owed > 0.0 and not played.as_pile().is_settled() {

@@ -47,9 +47,9 @@ pub fn record_stars(key: Str, stars: Stars) {
 
 pub fn rename(key: Str, typed: Title) {
   if not can_save(key) { panic("only a display that has been read is listed") }
-  entry = renamed(@entries, key, typed)
-  if entry != @entries[key] { link_memory.retire(@entries[key].display) }
-  save(key, entry)
+  (before, after) = (@entries[key], renamed(@entries, key, typed))
+  save(key, after)
+  if after != before { link_memory.retire(before.display) }
 }
 
 pub fn remove(key: Str) {
